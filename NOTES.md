@@ -1,0 +1,16 @@
+# Notes
+
+## Open questions about the spec
+- **Which shares does a note's cap cover?** Contracts differ, and the choice moves the price. Here the cap is divided by the same count as the pre-money valuation: the existing shares, every note's shares and the new pool.
+- **Who is diluted by the notes and the pool?** Here only the existing holders are. The pre-money valuation includes both, so the investor owns investment / (pre-money + investment).
+- **What if the terms promise exactly the whole company?** The spec refuses "more than" the whole. Exactly the whole is refused too, since no price then lets the existing holders keep their shares.
+- **Who gets a fraction of a share?** Nobody. Notes and the investor round down, and the pool is the fewest shares that reach its percentage of the final total. The price isn't adjusted afterward.
+
+## Rules that must always hold
+1. The price is exact: at that price the investor, the pool and every note all get what they were promised at once.
+2. Each note converts on whichever of its terms gives it more shares at the final price.
+3. Existing holders keep exactly the shares they had.
+4. All holdings sum to the total.
+5. Terms that promise the whole company or more are refused, and all other terms are solved.
+6. Rounding never costs a note or the investor a whole share, and never leaves the pool short.
+7. A note really does switch terms at the valuation that's printed for it.
