@@ -1,0 +1,41 @@
+// The terms of a funding round, as the founder writes them in a JSON file.
+import json { Json }
+
+pub type Dollars = Decimal(2)
+pub type Percent = Decimal(4)
+
+// 100%, in a Percent's `units`.
+pub const hundred_percent = 1_000_000
+
+pub type Amount = Dollars where it > 0, "must be more than 0"
+pub type Discount = Percent where 0 <= it < 100, "must be at least 0 and less than 100"
+
+// A pool of 100% or more is well formed. It's refused later, like any promise that's too large.
+pub type PoolSize = Percent where it >= 0, "can't be negative"
+
+pub type ShareCount = Int where it > 0, "must be more than 0"
+pub type Name = Text where not it.is_blank(), "can't be blank"
+pub type Holders = List<Holder> where it.size > 0, "must list at least one holder"
+
+pub data Holder { name: Name, shares: ShareCount }
+pub data Investor { name: Name, amount: Amount }
+
+pub data Note {
+  name: Name,
+  amount: Amount,  // All that converts, including any interest.
+  discount_percent: Discount = 0,
+  cap: Amount? = none,
+}
+
+pub data Terms {
+  pre_money: Amount,  // The value of the existing shares, the notes and the pool together.
+  investor: Investor,
+  pool_percent: PoolSize,  // The new pool's part of the company after the round.
+  holders: Holders,
+  notes: List<Note> = [],
+}
+
+Terms is Json
+
+// Reading is strict, because skipping a misspelled "cap" would quietly give the wrong price.
+pub fn parse(source: [u8]) -> Terms { json.decode_strict<Terms>(source) }

@@ -1,0 +1,46 @@
+const sample = """
+  \{"pre_money": 8000000, "pool_percent": 12.5,
+   "investor": \{"name": "Fund", "amount": 2000000},
+   "holders": [\{"name": "Ada", "shares": 900}],
+   "notes": [\{"name": "Angel", "amount": 100.25, "discount_percent": 20, "cap": 5000}]}
+  """
+
+// Returns the message for the sample with one piece of it changed.
+fn complaint(from: Str, to: Str) -> Text {
+  _ = parse(sample.replace(from, to)) catch e { return "{e}" }
+  "accepted"
+}
+
+test "amounts and percentages are read exactly" {
+  expect parse(sample) == Terms {
+    pre_money: 8_000_000,
+    investor: Investor { name: "Fund", amount: 2_000_000 },
+    pool_percent: 12.5,
+    holders: [Holder { name: "Ada", shares: 900 }],
+    notes: [Note { name: "Angel", amount: 100.25, discount_percent: 20, cap: 5000 }],
+  }
+
+  expect Percent.units(hundred_percent) == 100
+}
+
+test "a note needs neither a discount nor a cap" {
+  expect parse(sample.replace(`, "discount_percent": 20, "cap": 5000`, "")).notes
+    == [Note { name: "Angel", amount: 100.25, discount_percent: 0, cap: none }]
+}
+
+test "a mistake is reported with its place" {
+  expect complaint("8000000", "0") == `"pre_money": must be more than 0`
+  expect complaint("8000000", "1e30") == `"pre_money": is out of range`
+  expect complaint("12.5", "-1") == `"pool_percent": can't be negative`
+  expect complaint(`{"name": "Ada", "shares": 900}`, "")
+    == `"holders": must list at least one holder`
+  expect complaint("Ada", " ") == `"holders[0].name": can't be blank`
+  expect complaint("900", "0") == `"holders[0].shares": must be more than 0`
+  expect complaint("900", "1.5") == `"holders[0].shares": must be a whole number`
+  expect complaint("100.25", "100.255")
+    == `"notes[0].amount": must have at most 2 digits after the point`
+  expect complaint(": 20,", ": 100,")
+    == `"notes[0].discount_percent": must be at least 0 and less than 100`
+  expect complaint("5000", "0") == `"notes[0].cap": must be more than 0`
+  expect complaint("cap", "cpa") == `"notes[0]": line 4: cpa isn't allowed here. Did you mean cap?`
+}
