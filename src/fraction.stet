@@ -1,0 +1,56 @@
+// Exact fractions of any size.
+import big { Integer }
+
+// It isn't kept in lowest terms, so `==` compares the spelling and not the value.
+pub data Fraction { numerator: Integer, denominator: Integer } where denominator.sign() > 0
+
+pub fn Fraction.new(take numerator: Integer, take denominator: Integer) -> Fraction {
+  Fraction { numerator, denominator }
+}
+
+pub fn Fraction.times(self, factor: Integer) -> Fraction {
+  Fraction(@numerator.mul(factor), @denominator)
+}
+
+pub fn Fraction.floor(self) -> Integer {
+  claim 0 <= @numerator.value() - result.value() * @denominator.value() < @denominator.value()
+
+  division = @numerator.div_rem_floor(@denominator) else panic("a denominator isn't 0")
+  division.quotient
+}
+
+// Returns a positive number that all of the denominators divide. It needn't be the smallest.
+pub fn common_denominator(fractions: [Fraction]) -> Integer {
+  claim result.value() > 0
+  claim every fraction in fractions { result.value() % fraction.denominator.value() == 0 }
+
+  var common = Integer.from_int(1)
+  for at, fraction in fractions {
+    invariant common.value() > 0
+    invariant every i in 0..at { common.value() % fractions[i].denominator.value() == 0 }
+
+    division = common.div_rem_floor(fraction.denominator) else panic("a denominator isn't 0")
+    if not division.remainder.is_zero() {
+      prove every i in 0..at {
+        common.value() * fraction.denominator.value() % fractions[i].denominator.value() == 0
+      } by {
+        divides_multiple(
+          fractions[i].denominator.value(),
+          common.value(),
+          fraction.denominator.value(),
+        )
+      }
+
+      common = common.mul(fraction.denominator)
+    }
+  }
+
+  common
+}
+
+proof fn divides_multiple(divisor: Int, number: Int, factor: Int) {
+  require divisor > 0, number > 0, factor > 0, number % divisor == 0
+  claim number * factor % divisor == 0
+
+  prove number * factor == number / divisor * factor * divisor
+}

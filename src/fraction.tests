@@ -1,0 +1,14 @@
+fn over(numerator: Int, denominator: Int) -> Fraction {
+  Fraction(Integer.from_int(numerator), Integer.from_int(denominator))
+}
+
+test "a fraction rounds down" {
+  expect over(8, 3).floor().to_int() == 2
+  expect over(8, 3).times(Integer.from_int(3)).floor().to_int() == 8
+  expect over(-1, 3).floor().to_int() == -1
+}
+
+test "a denominator that repeats doesn't make the common one grow" {
+  expect common_denominator([]).to_int() == 1
+  expect common_denominator([over(1, 4), over(1, 3), over(3, 4), over(1, 6)]).to_int() == 12
+}
