@@ -12,6 +12,10 @@ pub fn Fraction.times(self, factor: Integer) -> Fraction {
   Fraction(@numerator.mul(factor), @denominator)
 }
 
+pub fn Fraction.exceeds(self, other: Fraction) -> Bool {
+  @numerator.mul(other.denominator).compare(other.numerator.mul(@denominator)) > 0
+}
+
 pub fn Fraction.floor(self) -> Integer {
   claim 0 <= @numerator.value() - result.value() * @denominator.value() < @denominator.value()
 

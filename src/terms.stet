@@ -27,6 +27,9 @@ pub data Note {
   cap: Amount? = none,
 }
 
+// The part of the round's price that's left to pay after the discount, out of `hundred_percent`.
+pub fn Note.part_paid(self) -> Int { hundred_percent - @discount_percent.units }
+
 pub data Terms {
   pre_money: Amount,  // The value of the existing shares, the notes and the pool together.
   investor: Investor,
