@@ -1,6 +1,4 @@
-const angel = Note { name: "Angel", amount: 500_000, discount_percent: 20, cap: 4_000_000 }
-
-fn cents(dollars: Amount) -> Integer { Integer.from_int(dollars.units) }
+import ./samples { angel, cents }
 
 test "the cap wins only once the discounted valuation is above it" {
   expect better_term(angel, cents(4_500_000)) == :discount

@@ -23,6 +23,22 @@ pub fn Fraction.floor(self) -> Integer {
   division.quotient
 }
 
+// Returns the numerator that this fraction has when it's written over a common denominator.
+pub fn Fraction.numerator_over(self, common: Integer) -> Integer {
+  proved require common.value() > 0 and common.value() % @denominator.value() == 0
+  claim result.value() * @denominator.value() == @numerator.value() * common.value()
+
+  Fraction(common, @denominator).floor().mul(@numerator)
+}
+
+pub fn total(numbers: [Integer]) -> Integer {
+  claim result.value() == numbers.sum(number => number.value())
+
+  var sum = Integer.from_int(0)
+  for number in numbers { sum = sum.add(number) }
+  sum
+}
+
 // Returns a positive number that all of the denominators divide. It needn't be the smallest.
 pub fn common_denominator(fractions: [Fraction]) -> Integer {
   claim result.value() > 0
@@ -57,4 +73,22 @@ proof fn divides_multiple(divisor: Int, number: Int, factor: Int) {
   claim number * factor % divisor == 0
 
   prove number * factor == number / divisor * factor * divisor
+}
+
+// Two spellings of one fraction compare in the same way with `top / bottom`.
+pub proof fn rescaling_keeps_order(
+  first: Fraction,
+  numerator: Int,
+  denominator: Int,
+  top: Int,
+  bottom: Int,
+) {
+  require denominator > 0
+  require numerator * first.denominator.value() == first.numerator.value() * denominator
+
+  spec first_gap = first.numerator.value() * bottom - top * first.denominator.value()
+  spec second_gap = numerator * bottom - top * denominator
+  claim (first_gap > 0) == (second_gap > 0) and (first_gap < 0) == (second_gap < 0)
+
+  prove first_gap * denominator == second_gap * first.denominator.value()
 }

@@ -1,0 +1,125 @@
+// The exact solution of a round: what part of the company each party owns, with nothing rounded.
+import big { Integer }
+import ./conversion
+import ./fraction { Fraction }
+import ./terms { Note, Terms, hundred_percent }
+
+// The company after the round, cut into `whole` equal slices. There are enough of them that every
+// promise is a whole number of slices.
+pub data Split { whole: Integer, investor: Integer, pool: Integer, notes: List<Integer> }
+
+// What the promises leave for the existing holders. It's negative if too much was promised.
+pub spec fn Split.left_over(self) -> Int {
+  @whole.value() - @investor.value() - @pool.value() - @notes.sum(slices => slices.value())
+}
+
+pub fn Split.promised(self) -> Integer {
+  claim result.value() == @whole.value() - @left_over()
+
+  fraction.total(@notes).add(@investor).add(@pool)
+}
+
+// The circular terms themselves, with a slice standing for a share. A slice's price is
+// `post_money / whole`, and each division has been multiplied out.
+pub spec fn keeps_promises(split: Split, terms: Terms, pre_money: Int) -> Bool {
+  post_money = pre_money + terms.investor.amount.units
+  whole = split.whole.value()
+
+  whole > 0
+    and split.investor.value() * post_money == terms.investor.amount.units * whole
+    and split.pool.value() * hundred_percent == terms.pool_percent.units * whole
+    and split.notes.size == terms.notes.size
+    and every i in 0..terms.notes.size {
+      gets_better_term(
+        terms.notes[i],
+        split.notes[i].value(),
+        post_money,
+        whole,
+        whole - split.investor.value(),
+      )
+    }
+}
+
+// A note gets at least what its money buys on each of its terms, and exactly that on one of them.
+// The cap's price is the cap divided by the number of slices that it covers.
+pub spec fn gets_better_term(
+  note: Note,
+  slices: Int,
+  post_money: Int,
+  whole: Int,
+  covered: Int,
+) -> Bool {
+  amount = note.amount.units
+  beyond_discount = slices * post_money * (hundred_percent - note.discount_percent.units)
+    - amount * whole * hundred_percent
+  cap = note.cap else return beyond_discount == 0
+  beyond_cap = slices * cap.units - amount * covered
+
+  min(beyond_discount, beyond_cap) == 0
+}
+
+// Solves the round at a pre-money valuation in cents, which needn't be the one in `terms`.
+pub fn divide(terms: Terms, pre_money: Integer) -> Split {
+  require pre_money.sign() > 0
+  claim keeps_promises(result, terms, pre_money.value())
+
+  markups = terms.notes.map(note => conversion.best_markup(note, pre_money))
+  common = fraction.common_denominator(markups)
+  slices_per_cent = common.mul_int(hundred_percent)
+  post_money = pre_money.add_int(terms.investor.amount.units)
+
+  whole = slices_per_cent.mul(post_money)
+  investor = slices_per_cent.mul_int(terms.investor.amount.units)
+  pool = common.mul(post_money).mul_int(terms.pool_percent.units)
+
+  var notes = List<Integer>()
+  for at, note in terms.notes {
+    invariant notes.size == at
+    invariant every i in 0..at {
+      gets_better_term(
+        terms.notes[i],
+        notes[i].value(),
+        post_money.value(),
+        whole.value(),
+        whole.value() - investor.value(),
+      )
+    }
+
+    markup = markups[at].numerator_over(common)
+    proof conversion.rescaling_keeps_markup(
+      note,
+      pre_money.value(),
+      markups[at],
+      markup.value(),
+      common.value(),
+    )
+    proof larger_markup_is_better_term(
+      note,
+      markup.value(),
+      common.value(),
+      pre_money.value(),
+      post_money.value(),
+    )
+    notes.push(markup.mul_int(hundred_percent).mul_int(note.amount.units))
+  }
+
+  Split { whole, investor, pool, notes }
+}
+
+proof fn larger_markup_is_better_term(
+  note: Note,
+  markup: Int,
+  common: Int,
+  pre_money: Int,
+  post_money: Int,
+) {
+  require post_money > 0
+  require conversion.is_larger_markup(note, pre_money, markup, common)
+  claim gets_better_term(
+    note,
+    markup * hundred_percent * note.amount.units,
+    post_money,
+    common * hundred_percent * post_money,
+    common * hundred_percent * pre_money,
+  )
+}
