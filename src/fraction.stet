@@ -8,8 +8,10 @@ pub fn Fraction.new(take numerator: Integer, take denominator: Integer) -> Fract
   Fraction { numerator, denominator }
 }
 
-pub fn Fraction.times(self, factor: Integer) -> Fraction {
-  Fraction(@numerator.mul(factor), @denominator)
+pub fn Fraction.divided_by(self, divisor: Fraction) -> Fraction {
+  require divisor.numerator.sign() > 0
+
+  Fraction(@numerator.mul(divisor.denominator), @denominator.mul(divisor.numerator))
 }
 
 pub fn Fraction.exceeds(self, other: Fraction) -> Bool {
@@ -31,11 +33,11 @@ pub fn Fraction.numerator_over(self, common: Integer) -> Integer {
   Fraction(common, @denominator).floor().mul(@numerator)
 }
 
-pub fn total(numbers: [Integer]) -> Integer {
-  claim result.value() == numbers.sum(number => number.value())
+pub fn total<T>(items: [T], number: fn(T) -> Integer) -> Integer {
+  claim result.value() == items.sum(item => number(item).value())
 
   var sum = Integer.from_int(0)
-  for number in numbers { sum = sum.add(number) }
+  for item in items { sum = sum.add(number(item)) }
   sum
 }
 
@@ -91,4 +93,11 @@ pub proof fn rescaling_keeps_order(
   claim (first_gap > 0) == (second_gap > 0) and (first_gap < 0) == (second_gap < 0)
 
   prove first_gap * denominator == second_gap * first.denominator.value()
+}
+
+// Rounding `a / b` and `c / d` down never reverses their order.
+pub proof fn rounding_keeps_order(a: Int, b: Int, c: Int, d: Int) {
+  require a >= 0, b > 0, c >= 0, d > 0
+  claim if a * d <= c * b { a / b <= c / d }
+  claim if a * d >= c * b { a / b >= c / d }
 }

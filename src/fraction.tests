@@ -4,7 +4,7 @@ fn over(numerator: Int, denominator: Int) -> Fraction {
 
 test "a fraction rounds down" {
   expect over(8, 3).floor().to_int() == 2
-  expect over(8, 3).times(Integer.from_int(3)).floor().to_int() == 8
+  expect over(8, 3).divided_by(over(1, 3)).floor().to_int() == 8
   expect over(-1, 3).floor().to_int() == -1
 }
 

@@ -16,7 +16,7 @@ pub spec fn Split.left_over(self) -> Int {
 pub fn Split.promised(self) -> Integer {
   claim result.value() == @whole.value() - @left_over()
 
-  fraction.total(@notes).add(@investor).add(@pool)
+  fraction.total(@notes, slices => slices).add(@investor).add(@pool)
 }
 
 // The circular terms themselves, with a slice standing for a share. A slice's price is

@@ -6,12 +6,12 @@ import ./terms { Amount, Holder, Investor, Note, Terms }
 pub const angel = Note { name: "Angel", amount: 500_000, discount_percent: 20, cap: 4_000_000 }
 
 // The investor gets 20%, the pool 10%, Angel 10% by its cap and Uncle 5% by its discount. That
-// leaves 65% for 6,500,000 shares, so a share costs exactly $1.
+// leaves 55% for 5,500,000 shares, so a share costs exactly $1.
 pub const dollar_round = Terms {
   pre_money: 8_000_000,
   investor: Investor { name: "Fund", amount: 2_000_000 },
   pool_percent: 10,
-  holders: [Holder { name: "Ada", shares: 4_000_000 }, Holder { name: "Ben", shares: 2_500_000 }],
+  holders: [Holder { name: "Ada", shares: 3_000_000 }, Holder { name: "Ben", shares: 2_500_000 }],
   notes: [angel, Note { name: "Uncle", amount: 400_000, discount_percent: 20, cap: 9_000_000 }],
 }
 

@@ -1,0 +1,176 @@
+// Turns the exact solution into a price and whole shares, or refuses the terms.
+import big { Integer }
+import ./conversion { Term }
+import ./fraction { Fraction }
+import ./ownership { Split, keeps_promises }
+import ./terms { Amount, Holder, Note, PoolSize, Terms, hundred_percent }
+
+// Prices are exact, in cents per share.
+pub data CapTable {
+  split: Split,
+  price: Fraction,
+  holders: List<Holder>,
+  notes: List<ConvertedNote>,
+  investor: Integer,
+  pool: Integer,
+  total: Integer,
+}
+
+pub data ConvertedNote { note: Note, term: Term, price: Fraction, shares: Integer }
+
+// The promises leave nothing for the existing holders.
+pub data Overpromised { split: Split }
+
+pub fn settle(terms: Terms) -> CapTable {
+  // Terms are refused just when their exact solution leaves nothing over.
+  claim if fails Overpromised { split } {
+    keeps_promises(split, terms, terms.pre_money.units) and split.left_over() <= 0
+  }
+
+  claim if succeeds {
+    keeps_promises(result.split, terms, terms.pre_money.units) and result.split.left_over() > 0
+  }
+
+  // At the price, the existing shares are worth exactly their part of the post-money valuation.
+  claim if succeeds {
+    terms.holders.sum(holder => holder.shares) * result.price.numerator.value()
+        * result.split.whole.value()
+      == (terms.pre_money.units + terms.investor.amount.units) * result.split.left_over()
+        * result.price.denominator.value()
+  }
+
+  claim if succeeds {
+    result.notes.size == terms.notes.size and every i in 0..terms.notes.size {
+      is_best_conversion(result.notes[i], terms.notes[i], terms.pre_money.units, result.price)
+    }
+  }
+
+  claim if succeeds {
+    is_most_affordable(result.investor.value(), terms.investor.amount, result.price)
+  }
+
+  claim if succeeds {
+    is_smallest_pool(result.pool.value(), result.total.value(), terms.pool_percent)
+  }
+
+  claim if succeeds { result.holders == terms.holders }
+  claim if succeeds {
+    result.total.value()
+      == result.holders.sum(holder => holder.shares)
+        + result.notes.sum(note => note.shares.value())
+        + result.investor.value()
+        + result.pool.value()
+  }
+
+  pre_money = Integer.from_int(terms.pre_money.units)
+  split = ownership.divide(terms, pre_money)
+  left_over = split.whole.sub(split.promised())
+  if left_over.sign() <= 0 { fail Overpromised { split } }
+
+  existing = fraction.total(terms.holders, holder => Integer.from_int(holder.shares))
+  prove existing.value() == terms.holders.sum(holder => holder.shares)
+  post_money = pre_money.add_int(terms.investor.amount.units)
+  price = Fraction(post_money.mul(left_over), split.whole.mul(existing))
+
+  notes = terms.notes.map(note => convert(note, pre_money, price))
+  investor = shares_bought(terms.investor.amount, price)
+  issued = existing.add(fraction.total(notes, note => note.shares)).add(investor)
+  pool = pool_shares(issued, terms.pool_percent)
+  CapTable { split, price, holders: terms.holders, notes, investor, pool, total: issued.add(pool) }
+}
+
+// The whole shares that a note would get on one term. The discount comes off the round's price,
+// and the cap is divided by the `pre_money / price` shares that it covers.
+spec fn shares_on(term: Term, note: Note, pre_money: Int, price: Fraction) -> Int {
+  (cents, shares) = (price.numerator.value(), price.denominator.value())
+  match term {
+    :discount => note.amount.units * shares * hundred_percent
+      / (cents * (hundred_percent - note.discount_percent.units))
+    :cap(cap) => note.amount.units * shares * pre_money / (cents * cap.units)
+  }
+}
+
+// The note converts on one of its own terms, and its other term wouldn't give it more.
+spec fn is_best_conversion(
+  converted: ConvertedNote,
+  note: Note,
+  pre_money: Int,
+  price: Fraction,
+) -> Bool {
+  shares = converted.shares.value()
+
+  price.numerator.value() > 0
+    and converted.note == note
+    and (if converted.term is :cap(cap) { note.cap == cap })
+    and shares == shares_on(converted.term, note, pre_money, price)
+    and shares >= shares_on(:discount, note, pre_money, price)
+    and (if note.cap is some(cap) { shares >= shares_on(:cap(cap), note, pre_money, price) })
+}
+
+fn convert(note: Note, pre_money: Integer, round_price: Fraction) -> ConvertedNote {
+  require pre_money.sign() > 0, round_price.numerator.sign() > 0
+  claim is_best_conversion(result, note, pre_money.value(), round_price)
+  claim is_most_affordable(result.shares.value(), note.amount, result.price)
+
+  // Whatever its terms say, an early backer never pays more for a share than the new investor.
+  claim not result.price.exceeds(round_price)
+
+  price = round_price.divided_by(conversion.best_markup(note, pre_money))
+  term = conversion.better_term(note, pre_money)
+  shares = shares_bought(note.amount, price)
+  prove shares.value() == shares_on(term, note, pre_money.value(), round_price)
+  proof larger_markup_buys_more(note, pre_money.value(), round_price)
+  ConvertedNote { note, term, price, shares }
+}
+
+proof fn larger_markup_buys_more(note: Note, pre_money: Int, price: Fraction) {
+  require pre_money > 0, price.numerator.value() > 0
+  claim if note.cap is some(cap) {
+    lead =
+      shares_on(:cap(cap), note, pre_money, price) - shares_on(:discount, note, pre_money, price)
+    if pre_money * note.part_paid() > hundred_percent * cap.units { lead >= 0 } else { lead <= 0 }
+  }
+
+  if note.cap is some(cap) {
+    spec cents = price.numerator.value()
+    spec money = note.amount.units * price.denominator.value()
+    scaling_keeps_order(pre_money * note.part_paid(), hundred_percent * cap.units, money * cents)
+    fraction.rounding_keeps_order(
+      money * hundred_percent,
+      cents * note.part_paid(),
+      money * pre_money,
+      cents * cap.units,
+    )
+  }
+}
+
+// The amount pays for these shares, and wouldn't pay for one more.
+spec fn is_most_affordable(shares: Int, amount: Amount, price: Fraction) -> Bool {
+  shares * price.numerator.value()
+    <= amount.units * price.denominator.value()
+    < (shares + 1) * price.numerator.value()
+}
+
+fn shares_bought(amount: Amount, price: Fraction) -> Integer {
+  require price.numerator.sign() > 0
+  claim is_most_affordable(result.value(), amount, price)
+  claim result.value() == amount.units * price.denominator.value() / price.numerator.value()
+
+  Fraction(price.denominator.mul_int(amount.units), price.numerator).floor()
+}
+
+// The pool reaches its percentage of the total, and wouldn't if it had one share fewer.
+spec fn is_smallest_pool(pool: Int, total: Int, size: PoolSize) -> Bool {
+  pool * hundred_percent >= size.units * total
+    and (pool - 1) * hundred_percent < size.units * (total - 1)
+}
+
+// The pool is sized from the others' rounded shares, so that its percentage holds in the final
+// table.
+fn pool_shares(issued: Integer, size: PoolSize) -> Integer {
+  require size < 100
+  claim is_smallest_pool(result.value(), issued.value() + result.value(), size)
+
+  issued.mul_int(size.units).div_rounded(Integer.from_int(hundred_percent - size.units), :ceiling)
+    else panic("the pool is less than 100%")
+}

@@ -1,0 +1,47 @@
+import ./samples { angel, dollar_round }
+import ./terms { Investor }
+
+// The shares of each note, and then the investor's, the pool's and the total.
+fn counts(terms: Terms) -> Text {
+  settled = settle(terms)
+  all = settled.notes.map(note => note.shares) + [settled.investor, settled.pool, settled.total]
+  all.map(shares => shares.decimal()).join(" ")
+}
+
+test "a round that was worked by hand" {
+  settled = settle(dollar_round)
+  expect settled.price.numerator == settled.price.denominator.mul_int(100)
+  expect settled.notes.map(note => note.term) == [:cap(4_000_000), :discount]
+  expect counts(dollar_round) == "1000000 500000 2000000 1000000 10000000"
+}
+
+test "buyers round down, and the pool still reaches its percentage" {
+  // The exact shares are 18.91, 9.45, 37.82 and 18.91.
+  expect counts(Terms { ..dollar_round, holders: [Holder { name: "Ada", shares: 104 }] })
+    == "18 9 37 19 187"
+}
+
+test "promising the whole company is refused, and a hair less is solved" {
+  expect settle(Terms { ..dollar_round, pool_percent: 65 }) fails Overpromised { .. }
+  expect settle(Terms { ..dollar_round, pool_percent: 64.9999 }).total.to_int() == 5_500_000_000_000
+}
+
+test "a pool or a note can be too much by itself" {
+  expect settle(Terms { ..dollar_round, pool_percent: each(100, 250) }) fails Overpromised { .. }
+  expect settle(Terms {
+    ..dollar_round,
+    notes: [Note { ..angel, cap: 500_000 }],
+  }) fails Overpromised { .. }
+}
+
+test "share counts can outgrow 64 bits" {
+  giant = Holder { name: "Ada", shares: Int.max_value() }
+  terms = Terms {
+    pre_money: 1,
+    investor: Investor { name: "Fund", amount: 1 },
+    pool_percent: 0,
+    holders: [giant, giant],
+  }
+
+  expect counts(terms) == "18446744073709551614 0 36893488147419103228"
+}
