@@ -123,3 +123,92 @@ proof fn larger_markup_is_better_term(
     common * hundred_percent * pre_money,
   )
 }
+
+// The terms have just one solution: any two splits that keep the promises leave the same part of
+// the company over. So no other price would do, and a round that's refused has no price at all.
+pub proof fn solution_is_unique(terms: Terms, pre_money: Int, first: Split, second: Split) {
+  require pre_money > 0
+  require keeps_promises(first, terms, pre_money), keeps_promises(second, terms, pre_money)
+  claim first.left_over() * second.whole.value() == second.left_over() * first.whole.value()
+
+  spec post_money = pre_money + terms.investor.amount.units
+  spec first_whole = first.whole.value()
+  spec second_whole = second.whole.value()
+  prove first.investor.value() * second_whole == second.investor.value() * first_whole
+  prove first.pool.value() * second_whole == second.pool.value() * first_whole
+  prove every i in 0..terms.notes.size {
+    first.notes[i].value() * second_whole == second.notes[i].value() * first_whole
+  } by {
+    note_gets_no_more(
+      terms.notes[i],
+      post_money,
+      first,
+      first.notes[i].value(),
+      second,
+      second.notes[i].value(),
+    )
+    note_gets_no_more(
+      terms.notes[i],
+      post_money,
+      second,
+      second.notes[i].value(),
+      first,
+      first.notes[i].value(),
+    )
+  }
+
+  proportional_sums(first.notes, second_whole, second.notes, first_whole)
+}
+
+// The term that a note takes in the first split is open to it in the second too.
+proof fn note_gets_no_more(
+  note: Note,
+  post_money: Int,
+  first: Split,
+  in_first: Int,
+  second: Split,
+  in_second: Int,
+) {
+  spec first_whole = first.whole.value()
+  spec second_whole = second.whole.value()
+  spec first_covered = first_whole - first.investor.value()
+  spec second_covered = second_whole - second.investor.value()
+
+  require post_money > 0, first_whole > 0, second_whole > 0
+  require first_covered * second_whole == second_covered * first_whole
+  require gets_better_term(note, in_first, post_money, first_whole, first_covered)
+  require gets_better_term(note, in_second, post_money, second_whole, second_covered)
+
+  claim in_first * second_whole <= in_second * first_whole
+
+  spec amount = note.amount.units
+  if note.cap is some(cap) and in_first * cap.units == amount * first_covered {
+    mul_monotonic(amount * second_covered, in_second * cap.units, first_whole)
+    prove in_first * second_whole * cap.units == amount * second_covered * first_whole
+    scaling_keeps_order(in_first * second_whole, in_second * first_whole, cap.units)
+  } else {
+    spec cost = post_money * note.part_paid()
+    mul_monotonic(amount * second_whole * hundred_percent, in_second * cost, first_whole)
+    multiply_both_sides(in_first * cost, amount * first_whole * hundred_percent, second_whole)
+    scaling_keeps_order(in_first * second_whole, in_second * first_whole, cost)
+  }
+}
+
+proof fn proportional_sums(
+  first: [Integer],
+  first_factor: Int,
+  second: [Integer],
+  second_factor: Int,
+) {
+  require first.size == second.size
+  require every i in 0..first.size {
+    first[i].value() * first_factor == second[i].value() * second_factor
+  }
+
+  claim first.sum(slices => slices.value()) * first_factor
+    == second.sum(slices => slices.value()) * second_factor
+
+  if first.size > 0 {
+    proportional_sums(first[1..], first_factor, second[1..], second_factor)
+  }
+}
