@@ -25,6 +25,11 @@ pub fn Fraction.floor(self) -> Integer {
   division.quotient
 }
 
+pub fn Fraction.in_lowest_terms(self) -> Fraction {
+  factor = @numerator.magnitude.gcd(@denominator.magnitude).to_integer()
+  Fraction(Fraction(@numerator, factor).floor(), Fraction(@denominator, factor).floor())
+}
+
 // Returns the numerator that this fraction has when it's written over a common denominator.
 pub fn Fraction.numerator_over(self, common: Integer) -> Integer {
   proved require common.value() > 0 and common.value() % @denominator.value() == 0

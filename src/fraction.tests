@@ -1,6 +1,4 @@
-fn over(numerator: Int, denominator: Int) -> Fraction {
-  Fraction(Integer.from_int(numerator), Integer.from_int(denominator))
-}
+import ./samples { over }
 
 test "a fraction rounds down" {
   expect over(8, 3).floor().to_int() == 2

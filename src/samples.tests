@@ -1,5 +1,6 @@
 // Rounds that the tests of several modules share.
 import big { Integer }
+import ./fraction { Fraction }
 import ./terms { Amount, Holder, Investor, Note, Terms }
 
 // Its cap and its discount tie at a valuation of $5,000,000.
@@ -16,3 +17,7 @@ pub const dollar_round = Terms {
 }
 
 pub fn cents(dollars: Amount) -> Integer { Integer.from_int(dollars.units) }
+
+pub fn over(numerator: Int, denominator: Int) -> Fraction {
+  Fraction(Integer.from_int(numerator), Integer.from_int(denominator))
+}
