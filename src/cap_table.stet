@@ -64,9 +64,9 @@ pub fn settle(terms: Terms) -> CapTable {
 
   pre_money = Integer.from_int(terms.pre_money.units)
   split = ownership.divide(terms, pre_money)
-  left_over = split.whole.sub(split.promised())
-  if left_over.sign() <= 0 { fail Overpromised { split } }
+  if split.is_overpromised() { fail Overpromised { split } }
 
+  left_over = split.whole.sub(split.promised())
   existing = fraction.total(terms.holders, holder => Integer.from_int(holder.shares))
   prove existing.value() == terms.holders.sum(holder => holder.shares)
   post_money = pre_money.add_int(terms.investor.amount.units)

@@ -21,9 +21,9 @@ const dollar_report = """
   Employee pool  new pool   1,000,000   10.0000%
   Total                    10,000,000  100.0000%
 
-  Note     Amount      Price  Converts on
-  Angel  $500,000  $0.500000  $4,000,000 cap
-  Uncle  $400,000  $0.800000  20% discount
+  Note     Amount      Price  Converts on     Switches (pre-money)
+  Angel  $500,000  $0.500000  $4,000,000 cap  to discount at $5,000,000 or less
+  Uncle  $400,000  $0.800000  20% discount    to cap above $11,250,000
 
   """
 

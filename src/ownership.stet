@@ -19,6 +19,12 @@ pub fn Split.promised(self) -> Integer {
   fraction.total(@notes, slices => slices).add(@investor).add(@pool)
 }
 
+pub fn Split.is_overpromised(self) -> Bool {
+  claim result == (@left_over() <= 0)
+
+  @promised().compare(@whole) >= 0
+}
+
 // The circular terms themselves, with a slice standing for a share. A slice's price is
 // `post_money / whole`, and each division has been multiplied out.
 pub spec fn keeps_promises(split: Split, terms: Terms, pre_money: Int) -> Bool {

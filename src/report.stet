@@ -2,14 +2,16 @@
 import big { Integer }
 import unicode
 import ./cap_table { CapTable, ConvertedNote }
+import ./conversion { Term }
 import ./figures
 import ./fraction
 import ./ownership { Split }
-import ./terms { Terms }
+import ./switching { Switch }
+import ./terms { Note, Terms }
 
 pub fn solved(terms: Terms, settled: CapTable) -> Text {
   var sections: List<Text> = [summary(terms, settled), holdings(terms, settled)]
-  if not terms.notes.is_empty() { sections.push(conversions(settled)) }
+  if not terms.notes.is_empty() { sections.push(conversions(settled, switching.find(terms))) }
   sections.join("\n")
 }
 
@@ -56,25 +58,35 @@ fn holding(name: Str, kind: Str, shares: Integer, total: Integer) -> List<Text> 
   [name, kind, figures.shares(shares), figures.percent(shares, total)]
 }
 
-fn conversions(settled: CapTable) -> Text {
-  var rows: List<List<Text>> = [["Note", "Amount", "Price", "Converts on"]]
-  for converted in settled.notes {
+fn conversions(settled: CapTable, switches: [Switch?]) -> Text {
+  var rows: List<List<Text>> = [["Note", "Amount", "Price", "Converts on", "Switches (pre-money)"]]
+  for at, converted in settled.notes {
     rows.push([
       converted.note.name,
       figures.amount(converted.note.amount),
       figures.price(converted.price),
-      chosen_term(converted),
+      describe_term(converted.note, converted.term),
+      describe_switch(converted, switches[at]),
     ])
   }
 
   unicode.format_table(rows, [:left, :right, :right])
 }
 
-fn chosen_term(converted: ConvertedNote) -> Text {
-  discount = converted.note.discount_percent
-  match converted.term {
+fn describe_term(note: Note, term: Term) -> Text {
+  match term {
     :cap(cap) => "{figures.amount(cap)} cap"
-    :discount if discount == 0 => "round price"
-    :discount => "{discount.text().without_trailing_zeros()}% discount"
+    :discount if note.discount_percent == 0 => "round price"
+    :discount => "{note.discount_percent.text().without_trailing_zeros()}% discount"
   }
+}
+
+fn describe_switch(converted: ConvertedNote, found: Switch?) -> Text {
+  switch = found else return "never (no cap)"
+  valuation = figures.dollars(switch.valuation)
+  if converted.term is :discount { return "to cap above {valuation}" }
+
+  other_term = if converted.note.discount_percent == 0 { "round price" } else { "discount" }
+  warning = if switch.is_refused { " (round refused there)" } else { "" }
+  "to {other_term} at {valuation} or less{warning}"
 }

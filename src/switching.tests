@@ -1,0 +1,24 @@
+import ./samples { angel, cents, dollar_round }
+
+test "a note switches where the discounted valuation meets its cap" {
+  expect find(dollar_round) == [
+    Switch { valuation: cents(5_000_000), is_refused: false },
+    Switch { valuation: cents(11_250_000), is_refused: false },
+  ]
+}
+
+test "a switch between two cents is given as the lower one" {
+  expect last_on_discount(Note { ..angel, discount_percent: 40 }) == cents(6_666_666.66)
+}
+
+test "with no discount a note switches at its cap, and with no cap it never does" {
+  expect last_on_discount(Note { ..angel, discount_percent: 0 }) == cents(4_000_000)
+  expect last_on_discount(Note { ..angel, cap: none }) is none
+}
+
+test "a switch is marked if the round would be refused there" {
+  friend = Note { name: "Friend", amount: 10_000, cap: 200_000 }
+  expect find(Terms { ..dollar_round, notes: [friend, angel, friend] })
+      .map(switch => switch?.is_refused)
+    == [true, false, true]
+}
