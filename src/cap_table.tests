@@ -1,4 +1,5 @@
-import ./samples { angel, dollar_round }
+import ./model
+import ./samples { Sketch, angel, dollar_round, max_model_notes }
 import ./terms { Investor }
 
 // The shares of each note, and then the investor's, the pool's and the total.
@@ -44,4 +45,30 @@ test "share counts can outgrow 64 bits" {
   }
 
   expect counts(terms) == "18446744073709551614 0 36893488147419103228"
+}
+
+fn is_same_price(found: Fraction, expected: model.Ratio) -> Bool {
+  found.numerator.mul(expected.bottom) == expected.top.mul(found.denominator)
+}
+
+fn expect_model_agrees(terms: Terms) {
+  expected = model.solve(terms, samples.cents(terms.pre_money)) else {
+    expect settle(terms) fails Overpromised { .. }
+    return
+  }
+
+  settled = settle(terms)
+  expect is_same_price(settled.price, expected.price)
+  expect settled.investor == expected.investor.floor()
+  for at, note in expected.notes {
+    expect (settled.notes[at].term is :cap(_)) == note.takes_cap
+    expect is_same_price(settled.notes[at].price, note.price)
+    expect settled.notes[at].shares == note.shares.floor()
+  }
+}
+
+test "lifelike rounds match the model" (sketch: Sketch) { expect_model_agrees(sketch.terms()) }
+
+test "extreme rounds match the model" (terms: Terms) {
+  expect_model_agrees(Terms { ..terms, notes: terms.notes.first_items(max_model_notes) })
 }

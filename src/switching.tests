@@ -1,4 +1,5 @@
-import ./samples { angel, cents, dollar_round }
+import ./model
+import ./samples { Sketch, angel, cents, dollar_round }
 
 test "a note switches where the discounted valuation meets its cap" {
   expect find(dollar_round) == [
@@ -21,4 +22,19 @@ test "a switch is marked if the round would be refused there" {
   expect find(Terms { ..dollar_round, notes: [friend, angel, friend] })
       .map(switch => switch?.is_refused)
     == [true, false, true]
+}
+
+test "the model changes a note's term between its switch and the next cent" (sketch: Sketch) {
+  terms = sketch.terms()
+  for at, found in find(terms) {
+    expect (found is none) == (terms.notes[at].cap is none)
+    switch = found else continue
+    at_switch = model.solve(terms, switch.valuation)
+    expect switch.is_refused == (at_switch is none)
+    if at_switch is some(outcome) {
+      above =
+        model.solve(terms, switch.valuation.add_int(1)) else panic("a higher valuation was refused")
+      expect not outcome.notes[at].takes_cap and above.notes[at].takes_cap
+    }
+  }
 }

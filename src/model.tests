@@ -1,0 +1,81 @@
+// A slow model, written from the spec's words. It tries every combination of the notes' choices,
+// and keeps the one in which no note would rather choose otherwise. It shares no arithmetic with
+// the solver, not even its fractions.
+import big { Integer }
+import ./terms { Note, Percent, Terms }
+
+pub data Ratio { top: Integer, bottom: Integer }
+
+fn whole(number: Int) -> Ratio {
+  Ratio { top: Integer.from_int(number), bottom: Integer.from_int(1) }
+}
+
+fn rate(percent: Percent) -> Ratio { whole(percent.units).over(whole(1_000_000)) }
+
+fn Ratio.plus(self, other: Ratio) -> Ratio {
+  Ratio {
+    top: @top.mul(other.bottom).add(other.top.mul(@bottom)),
+    bottom: @bottom.mul(other.bottom),
+  }
+}
+
+fn Ratio.times(self, other: Ratio) -> Ratio {
+  Ratio { top: @top.mul(other.top), bottom: @bottom.mul(other.bottom) }
+}
+
+fn Ratio.minus(self, other: Ratio) -> Ratio { @plus(other.times(whole(-1))) }
+
+fn Ratio.over(self, other: Ratio) -> Ratio {
+  @times(Ratio { top: other.bottom, bottom: other.top })
+}
+
+fn Ratio.is_positive(self) -> Bool { @top.sign() * @bottom.sign() > 0 }
+
+pub fn Ratio.floor(self) -> Integer { @top.div_rounded(@bottom, :floor) else panic("divided by 0") }
+
+// What everyone is owed, supposing that the company ends up with some total of shares.
+pub data Outcome { price: Ratio, investor: Ratio, pool: Ratio, notes: List<Choice> }
+pub data Choice { takes_cap: Bool, prefers_cap: Bool, price: Ratio, shares: Ratio }
+
+fn suppose(terms: Terms, pre_money: Ratio, total: Ratio, cap_bits: Int) -> Outcome {
+  investment = whole(terms.investor.amount.units)
+  price = pre_money.plus(investment).over(total)
+  investor = investment.over(price)
+  pool = total.times(rate(terms.pool_percent))
+
+  var notes = List<Choice>()
+  for at, note in terms.notes {
+    notes.push(choose(note, price, total.minus(investor), ((cap_bits >> at) & 1) == 1))
+  }
+
+  Outcome { price, investor, pool, notes }
+}
+
+fn choose(note: Note, round_price: Ratio, covered_shares: Ratio, takes_cap: Bool) -> Choice {
+  by_discount = round_price.times(whole(1).minus(rate(note.discount_percent)))
+  by_cap = if note.cap is some(cap) { whole(cap.units).over(covered_shares) } else { by_discount }
+  amount = whole(note.amount.units)
+  prefers_cap = amount.over(by_cap).minus(amount.over(by_discount)).is_positive()
+  price = if takes_cap { by_cap } else { by_discount }
+  Choice { takes_cap, prefers_cap, price, shares: amount.over(price) }
+}
+
+// Returns none if no combination of choices leaves room for the existing holders.
+pub fn solve(terms: Terms, pre_money_cents: Integer) -> Outcome? {
+  pre_money = Ratio { top: pre_money_cents, bottom: Integer.from_int(1) }
+  var existing = whole(0)
+  for holder in terms.holders { existing = existing.plus(whole(holder.shares)) }
+
+  for cap_bits in 0..(1 << terms.notes.size) {
+    // With the choices fixed, all that's owed is in proportion to the total.
+    of_one_share = suppose(terms, pre_money, whole(1), cap_bits)
+    var room = whole(1).minus(of_one_share.investor).minus(of_one_share.pool)
+    for note in of_one_share.notes { room = room.minus(note.shares) }
+    if not room.is_positive() { continue }
+
+    outcome = suppose(terms, pre_money, existing.over(room), cap_bits)
+    if outcome.notes.all(note => note.takes_cap == note.prefers_cap) { return outcome }
+  }
+
+  none
+}
