@@ -1,7 +1,7 @@
 # Notes
 
 ## Open questions about the spec
-- **Which shares does a note's cap cover?** Contracts differ, and the choice moves the price. Here the cap is divided by the same count as the pre-money valuation: the existing shares, every note's shares and the new pool.
+- **Which shares does a note's cap cover?** Contracts differ, and the choice moves the price. By default the cap is divided by the same count as the pre-money valuation: the existing shares, every note's shares and the new pool. A note with `cap_excludes_pool` leaves the new pool out, as a post-money SAFE does. A cap that leaves out the notes themselves isn't supported.
 - **Who is diluted by the notes and the pool?** Here only the existing holders are. The pre-money valuation includes both, so the investor owns investment / (pre-money + investment).
 - **What if the terms promise exactly the whole company?** The spec refuses "more than" the whole. Exactly the whole is refused too, since no price then lets the existing holders keep their shares.
 - **Who gets a fraction of a share?** Nobody. Notes and the investor round down, and the pool is the fewest shares that reach its percentage of the final total. The price isn't adjusted afterward.

@@ -41,7 +41,8 @@ pub fn settle(terms: Terms) -> CapTable {
 
   claim if succeeds {
     result.notes.size == terms.notes.size and every i in 0..terms.notes.size {
-      is_best_conversion(result.notes[i], terms.notes[i], terms.pre_money.units, result.price)
+      covered = conversion.exact_covered_value(terms, terms.notes[i], terms.pre_money.units)
+      is_best_conversion(result.notes[i], terms.notes[i], covered, result.price)
     }
   }
 
@@ -72,7 +73,8 @@ pub fn settle(terms: Terms) -> CapTable {
   post_money = pre_money.add_int(terms.investor.amount.units)
   price = Fraction(post_money.mul(left_over), split.whole.mul(existing))
 
-  notes = terms.notes.map(note => convert(note, pre_money, price))
+  notes =
+    terms.notes.map(note => convert(note, conversion.covered_value(terms, note, pre_money), price))
   investor = shares_bought(terms.investor.amount, price)
   issued = existing.add(fraction.total(notes, note => note.shares)).add(investor)
   pool = pool_shares(issued, terms.pool_percent)
@@ -80,13 +82,13 @@ pub fn settle(terms: Terms) -> CapTable {
 }
 
 // The whole shares that a note would get on one term. The discount comes off the round's price,
-// and the cap is divided by the `pre_money / price` shares that it covers.
-spec fn shares_on(term: Term, note: Note, pre_money: Int, price: Fraction) -> Int {
+// and the cap is divided by the `covered / price` shares that it covers.
+spec fn shares_on(term: Term, note: Note, covered: Int, price: Fraction) -> Int {
   (cents, shares) = (price.numerator.value(), price.denominator.value())
   match term {
     :discount => note.amount.units * shares * hundred_percent
       / (cents * (hundred_percent - note.discount_percent.units))
-    :cap(cap) => note.amount.units * shares * pre_money / (cents * cap.units)
+    :cap(cap) => note.amount.units * shares * covered / (cents * cap.units * hundred_percent)
   }
 }
 
@@ -94,7 +96,7 @@ spec fn shares_on(term: Term, note: Note, pre_money: Int, price: Fraction) -> In
 spec fn is_best_conversion(
   converted: ConvertedNote,
   note: Note,
-  pre_money: Int,
+  covered: Int,
   price: Fraction,
 ) -> Bool {
   shares = converted.shares.value()
@@ -102,44 +104,51 @@ spec fn is_best_conversion(
   price.numerator.value() > 0
     and converted.note == note
     and (if converted.term is :cap(cap) { note.cap == cap })
-    and shares == shares_on(converted.term, note, pre_money, price)
-    and shares >= shares_on(:discount, note, pre_money, price)
-    and (if note.cap is some(cap) { shares >= shares_on(:cap(cap), note, pre_money, price) })
+    and shares == shares_on(converted.term, note, covered, price)
+    and shares >= shares_on(:discount, note, covered, price)
+    and (if note.cap is some(cap) { shares >= shares_on(:cap(cap), note, covered, price) })
 }
 
-fn convert(note: Note, pre_money: Integer, round_price: Fraction) -> ConvertedNote {
-  require pre_money.sign() > 0, round_price.numerator.sign() > 0
-  claim is_best_conversion(result, note, pre_money.value(), round_price)
+fn convert(note: Note, covered: Integer, round_price: Fraction) -> ConvertedNote {
+  require round_price.numerator.sign() > 0
+  claim is_best_conversion(result, note, covered.value(), round_price)
   claim is_most_affordable(result.shares.value(), note.amount, result.price)
 
   // Whatever its terms say, an early backer never pays more for a share than the new investor.
   claim not result.price.exceeds(round_price)
 
-  price = round_price.divided_by(conversion.best_markup(note, pre_money))
-  term = conversion.better_term(note, pre_money)
+  price = round_price.divided_by(conversion.best_markup(note, covered))
+  term = conversion.better_term(note, covered)
   shares = shares_bought(note.amount, price)
-  prove shares.value() == shares_on(term, note, pre_money.value(), round_price)
-  proof larger_markup_buys_more(note, pre_money.value(), round_price)
+  prove shares.value() == shares_on(term, note, covered.value(), round_price)
+  proof larger_markup_buys_more(note, covered.value(), round_price)
   ConvertedNote { note, term, price, shares }
 }
 
-proof fn larger_markup_buys_more(note: Note, pre_money: Int, price: Fraction) {
-  require pre_money > 0, price.numerator.value() > 0
+proof fn larger_markup_buys_more(note: Note, covered: Int, price: Fraction) {
+  require price.numerator.value() > 0
   claim if note.cap is some(cap) {
-    lead =
-      shares_on(:cap(cap), note, pre_money, price) - shares_on(:discount, note, pre_money, price)
-    if pre_money * note.part_paid() > hundred_percent * cap.units { lead >= 0 } else { lead <= 0 }
+    lead = shares_on(:cap(cap), note, covered, price) - shares_on(:discount, note, covered, price)
+    if covered * note.part_paid() > hundred_percent * hundred_percent * cap.units {
+      lead >= 0
+    } else {
+      lead <= 0
+    }
   }
 
-  if note.cap is some(cap) {
+  if note.cap is some(cap) and covered > 0 {
     spec cents = price.numerator.value()
     spec money = note.amount.units * price.denominator.value()
-    scaling_keeps_order(pre_money * note.part_paid(), hundred_percent * cap.units, money * cents)
+    scaling_keeps_order(
+      covered * note.part_paid(),
+      hundred_percent * hundred_percent * cap.units,
+      money * cents,
+    )
     fraction.rounding_keeps_order(
       money * hundred_percent,
       cents * note.part_paid(),
-      money * pre_money,
-      cents * cap.units,
+      money * covered,
+      cents * cap.units * hundred_percent,
     )
   }
 }

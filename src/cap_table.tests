@@ -22,6 +22,12 @@ test "buyers round down, and the pool still reaches its percentage" {
     == "18 9 37 19 187"
 }
 
+test "a cap that excludes the pool gives a note its part of the holders' and notes' shares" {
+  // $500,000 on a $6,000,000 cap is a twelfth of 5,500,000 + 500,000 shares.
+  safe = Note { name: "Safe", amount: 500_000, cap: 6_000_000, cap_excludes_pool: true }
+  expect counts(Terms { ..dollar_round, notes: [safe] }) == "500000 1714285 857143 8571428"
+}
+
 test "promising the whole company is refused, and a hair less is solved" {
   expect settle(Terms { ..dollar_round, pool_percent: 65 }) fails Overpromised { .. }
   expect settle(Terms { ..dollar_round, pool_percent: 64.9999 }).total.to_int() == 5_500_000_000_000

@@ -1,7 +1,7 @@
 // These tests run the real main on a simulated machine.
 import server/scenarios { CommandResult, run_command }
 import ./samples { dollar_round }
-import ./terms { Terms }
+import ./terms { Holder, Note, Terms }
 
 fn with_tool(scene: fn()) {
   scenarios.run(main, autostart: false, files: [("terms.json", json.encode(dollar_round))], scene)
@@ -34,6 +34,22 @@ test "the terms come from a file or from standard input" with scenarios {
       == CommandResult { stdout: dollar_report }
     expect run_command("-", input: json.encode(dollar_round))
       == CommandResult { stdout: dollar_report }
+  })
+}
+
+test "each kind of note is described in its own words" with scenarios {
+  notes: List<Note> = [
+    Note { name: "Plain", amount: 1_000 },
+    Note { name: "Early", amount: 1_000, cap: 100_000 },
+    Note { name: "Safe", amount: 500_000, cap: 3_500_000, cap_excludes_pool: true },
+  ]
+  round = Terms { ..dollar_round, notes, holders: [Holder { name: "Ada", shares: 5_919_000 }] }
+  with_tool(() => {
+    expect run_command("", input: json.encode(round)).stdout.lines().last_items(3).join("\n") == """
+      Plain    $1,000   $1.000000  round price                 never (no cap)
+      Early    $1,000  $0.0125000  $100,000 cap                to round price at $100,000 or less (round refused there)
+      Safe   $500,000   $0.500000  $3,500,000 cap before pool  to round price at $4,111,111.11 or less
+      """
   })
 }
 

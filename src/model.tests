@@ -45,7 +45,8 @@ fn suppose(terms: Terms, pre_money: Ratio, total: Ratio, cap_bits: Int) -> Outco
 
   var notes = List<Choice>()
   for at, note in terms.notes {
-    notes.push(choose(note, price, total.minus(investor), ((cap_bits >> at) & 1) == 1))
+    left_out = if note.cap_excludes_pool { investor.plus(pool) } else { investor }
+    notes.push(choose(note, price, total.minus(left_out), ((cap_bits >> at) & 1) == 1))
   }
 
   Outcome { price, investor, pool, notes }

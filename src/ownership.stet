@@ -36,14 +36,13 @@ pub spec fn keeps_promises(split: Split, terms: Terms, pre_money: Int) -> Bool {
     and split.pool.value() * hundred_percent == terms.pool_percent.units * whole
     and split.notes.size == terms.notes.size
     and every i in 0..terms.notes.size {
-      gets_better_term(
-        terms.notes[i],
-        split.notes[i].value(),
-        post_money,
-        whole,
-        whole - split.investor.value(),
-      )
+      covered = covered_slices(terms.notes[i], whole, split.investor.value(), split.pool.value())
+      gets_better_term(terms.notes[i], split.notes[i].value(), post_money, whole, covered)
     }
+}
+
+pub spec fn covered_slices(note: Note, whole: Int, investor: Int, pool: Int) -> Int {
+  if note.cap_excludes_pool { whole - investor - pool } else { whole - investor }
 }
 
 // A note gets at least what its money buys on each of its terms, and exactly that on one of them.
@@ -69,7 +68,9 @@ pub fn divide(terms: Terms, pre_money: Integer) -> Split {
   require pre_money.sign() > 0
   claim keeps_promises(result, terms, pre_money.value())
 
-  markups = terms.notes.map(note => conversion.best_markup(note, pre_money))
+  markups = terms.notes.map(
+    note => conversion.best_markup(note, conversion.covered_value(terms, note, pre_money))
+  )
   common = fraction.common_denominator(markups)
   slices_per_cent = common.mul_int(hundred_percent)
   post_money = pre_money.add_int(terms.investor.amount.units)
@@ -82,19 +83,15 @@ pub fn divide(terms: Terms, pre_money: Integer) -> Split {
   for at, note in terms.notes {
     invariant notes.size == at
     invariant every i in 0..at {
-      gets_better_term(
-        terms.notes[i],
-        notes[i].value(),
-        post_money.value(),
-        whole.value(),
-        whole.value() - investor.value(),
-      )
+      covered = covered_slices(terms.notes[i], whole.value(), investor.value(), pool.value())
+      gets_better_term(terms.notes[i], notes[i].value(), post_money.value(), whole.value(), covered)
     }
 
     markup = markups[at].numerator_over(common)
+    spec covered = conversion.exact_covered_value(terms, note, pre_money.value())
     proof conversion.rescaling_keeps_markup(
       note,
-      pre_money.value(),
+      covered,
       markups[at],
       markup.value(),
       common.value(),
@@ -103,9 +100,11 @@ pub fn divide(terms: Terms, pre_money: Integer) -> Split {
       note,
       markup.value(),
       common.value(),
-      pre_money.value(),
+      covered,
       post_money.value(),
     )
+    prove covered_slices(note, whole.value(), investor.value(), pool.value())
+      == common.value() * covered
     notes.push(markup.mul_int(hundred_percent).mul_int(note.amount.units))
   }
 
@@ -116,17 +115,17 @@ proof fn larger_markup_is_better_term(
   note: Note,
   markup: Int,
   common: Int,
-  pre_money: Int,
+  covered: Int,
   post_money: Int,
 ) {
   require post_money > 0
-  require conversion.is_larger_markup(note, pre_money, markup, common)
+  require conversion.is_larger_markup(note, covered, markup, common)
   claim gets_better_term(
     note,
     markup * hundred_percent * note.amount.units,
     post_money,
     common * hundred_percent * post_money,
-    common * hundred_percent * pre_money,
+    common * covered,
   )
 }
 
@@ -177,8 +176,9 @@ proof fn note_gets_no_more(
 ) {
   spec first_whole = first.whole.value()
   spec second_whole = second.whole.value()
-  spec first_covered = first_whole - first.investor.value()
-  spec second_covered = second_whole - second.investor.value()
+  spec first_covered = covered_slices(note, first_whole, first.investor.value(), first.pool.value())
+  spec second_covered =
+    covered_slices(note, second_whole, second.investor.value(), second.pool.value())
 
   require post_money > 0, first_whole > 0, second_whole > 0
   require first_covered * second_whole == second_covered * first_whole

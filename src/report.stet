@@ -75,6 +75,7 @@ fn conversions(settled: CapTable, switches: [Switch?]) -> Text {
 
 fn describe_term(note: Note, term: Term) -> Text {
   match term {
+    :cap(cap) if note.cap_excludes_pool => "{figures.amount(cap)} cap before pool"
     :cap(cap) => "{figures.amount(cap)} cap"
     :discount if note.discount_percent == 0 => "round price"
     :discount => "{note.discount_percent.text().without_trailing_zeros()}% discount"

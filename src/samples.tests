@@ -25,7 +25,7 @@ pub fn over(numerator: Int, denominator: Int) -> Fraction {
 // Generated Terms nearly always promise too much. A Sketch gives rounds of a lifelike size, in
 // round numbers so that ties are common.
 pub data Sketch { pre_money: u8, investment: u8, pool: u8, shares: u32, notes: List<NoteSketch> }
-pub data NoteSketch { amount: u8, discount: u8, cap: u8? }
+pub data NoteSketch { amount: u8, discount: u8, cap: u8?, cap_excludes_pool: Bool }
 
 // The model takes twice as long for each note.
 pub const max_model_notes = 5
@@ -44,6 +44,7 @@ pub fn Sketch.terms(self) -> Terms {
       amount: steps_of(10_000, note.amount),
       discount_percent: up_to_35_percent(note.discount),
       cap: note.cap.map(cap => steps_of(200_000, cap)),
+      cap_excludes_pool: note.cap_excludes_pool,
     }),
   }
 }

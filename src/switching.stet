@@ -12,10 +12,13 @@ pub data Switch {
 
 // Returns a switch for each note, or none for a note that has no cap.
 pub fn find(terms: Terms) -> List<Switch?> {
+  require terms.pool_percent < 100
   claim result.size == terms.notes.size
-  claim every i in 0..terms.notes.size { result[i]?.valuation == last_on_discount(terms.notes[i]) }
+  claim every i in 0..terms.notes.size {
+    result[i]?.valuation == last_on_discount(terms, terms.notes[i])
+  }
 
-  valuations = terms.notes.map(note => last_on_discount(note))
+  valuations = terms.notes.map(note => last_on_discount(terms, note))
   limit = highest_refused(terms, valuations.filter_map(valuation => valuation))
   valuations.map(found => {
     valuation = try found
@@ -24,15 +27,30 @@ pub fn find(terms: Terms) -> List<Switch?> {
 }
 
 // The highest valuation at which the note takes its discount, or none if it always does.
-fn last_on_discount(note: Note) -> Integer? {
+fn last_on_discount(terms: Terms, note: Note) -> Integer? {
+  require terms.pool_percent < 100
   claim every pre_money: Integer {
-    (conversion.better_term(note, pre_money) is :cap(_))
-      == (result is some(last) and pre_money.value() > last.value())
+    term = conversion.better_term(note, conversion.covered_value(terms, note, pre_money))
+    (term is :cap(_)) == (result is some(last) and pre_money.value() > last.value())
   }
 
+  // The terms tie when (pre-money - excluded × (pre-money + investment)) × part paid = cap.
   cap = try note.cap
-  Fraction(Integer.from_int(cap.units).mul_int(hundred_percent), Integer.from_int(note.part_paid()))
-    .floor()
+  excluded = if note.cap_excludes_pool { terms.pool_percent.units } else { 0 }
+  scaled_cap = Integer.from_int(cap.units).mul_int(hundred_percent * hundred_percent)
+  offset = Integer.from_int(terms.investor.amount.units).mul_int(excluded * note.part_paid())
+  slope = (hundred_percent - excluded) * note.part_paid()
+  last = Fraction(scaled_cap.add(offset), Integer.from_int(slope)).floor()
+  prove every pre_money: Integer {
+    covered = conversion.exact_covered_value(terms, note, pre_money.value())
+    (covered * note.part_paid() > scaled_cap.value()) == (pre_money.value() > last.value())
+  } by {
+    prove conversion.exact_covered_value(terms, note, pre_money.value()) * note.part_paid()
+      == pre_money.value() * slope - offset.value()
+    scaling_keeps_order(pre_money.value(), last.value(), slope)
+  }
+
+  last
 }
 
 // A round that's refused at one valuation is refused at every lower one, so a binary search will

@@ -9,12 +9,19 @@ test "a note switches where the discounted valuation meets its cap" {
 }
 
 test "a switch between two cents is given as the lower one" {
-  expect last_on_discount(Note { ..angel, discount_percent: 40 }) == cents(6_666_666.66)
+  expect last_on_discount(dollar_round, Note { ..angel, discount_percent: 40 })
+    == cents(6_666_666.66)
 }
 
 test "with no discount a note switches at its cap, and with no cap it never does" {
-  expect last_on_discount(Note { ..angel, discount_percent: 0 }) == cents(4_000_000)
-  expect last_on_discount(Note { ..angel, cap: none }) is none
+  expect last_on_discount(dollar_round, Note { ..angel, discount_percent: 0 }) == cents(4_000_000)
+  expect last_on_discount(dollar_round, Note { ..angel, cap: none }) is none
+}
+
+test "a cap that excludes the pool switches later" {
+  // At $5,777,777.78 the pool is worth $777,777.78, which leaves $5,000,000.
+  expect last_on_discount(dollar_round, Note { ..angel, cap_excludes_pool: true })
+    == cents(5_777_777.77)
 }
 
 test "a switch is marked if the round would be refused there" {

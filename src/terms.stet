@@ -25,6 +25,10 @@ pub data Note {
   amount: Amount,  // All that converts, including any interest.
   discount_percent: Discount = 0,
   cap: Amount? = none,
+
+  // A cap values the existing shares, all of the notes' shares and, unless this is set, the new
+  // pool.
+  cap_excludes_pool: Bool = false,
 }
 
 // The part of the round's price that's left to pay after the discount, out of `hundred_percent`.
