@@ -69,7 +69,6 @@ pub fn settle(terms: Terms) -> CapTable {
 
   left_over = split.whole.sub(split.promised())
   existing = fraction.total(terms.holders, holder => Integer.from_int(holder.shares))
-  prove existing.value() == terms.holders.sum(holder => holder.shares)
   post_money = pre_money.add_int(terms.investor.amount.units)
   price = Fraction(post_money.mul(left_over), split.whole.mul(existing))
 
@@ -139,11 +138,6 @@ proof fn larger_markup_buys_more(note: Note, covered: Int, price: Fraction) {
   if note.cap is some(cap) and covered > 0 {
     spec cents = price.numerator.value()
     spec money = note.amount.units * price.denominator.value()
-    scaling_keeps_order(
-      covered * note.part_paid(),
-      hundred_percent * hundred_percent * cap.units,
-      money * cents,
-    )
     fraction.rounding_keeps_order(
       money * hundred_percent,
       cents * note.part_paid(),

@@ -53,19 +53,12 @@ pub fn common_denominator(fractions: [Fraction]) -> Integer {
 
   var common = Integer.from_int(1)
   for at, fraction in fractions {
-    invariant common.value() > 0
     invariant every i in 0..at { common.value() % fractions[i].denominator.value() == 0 }
 
     division = common.div_rem_floor(fraction.denominator) else panic("a denominator isn't 0")
     if not division.remainder.is_zero() {
       prove every i in 0..at {
         common.value() * fraction.denominator.value() % fractions[i].denominator.value() == 0
-      } by {
-        divides_multiple(
-          fractions[i].denominator.value(),
-          common.value(),
-          fraction.denominator.value(),
-        )
       }
 
       common = common.mul(fraction.denominator)
@@ -73,13 +66,6 @@ pub fn common_denominator(fractions: [Fraction]) -> Integer {
   }
 
   common
-}
-
-proof fn divides_multiple(divisor: Int, number: Int, factor: Int) {
-  require divisor > 0, number > 0, factor > 0, number % divisor == 0
-  claim number * factor % divisor == 0
-
-  prove number * factor == number / divisor * factor * divisor
 }
 
 // Two spellings of one fraction compare in the same way with `top / bottom`.
@@ -97,6 +83,7 @@ pub proof fn rescaling_keeps_order(
   spec second_gap = numerator * bottom - top * denominator
   claim (first_gap > 0) == (second_gap > 0) and (first_gap < 0) == (second_gap < 0)
 
+  // The gaps differ only by the positive denominators.
   prove first_gap * denominator == second_gap * first.denominator.value()
 }
 

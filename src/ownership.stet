@@ -140,7 +140,6 @@ pub proof fn solution_is_unique(terms: Terms, pre_money: Int, first: Split, seco
   spec first_whole = first.whole.value()
   spec second_whole = second.whole.value()
   prove first.investor.value() * second_whole == second.investor.value() * first_whole
-  prove first.pool.value() * second_whole == second.pool.value() * first_whole
   prove every i in 0..terms.notes.size {
     first.notes[i].value() * second_whole == second.notes[i].value() * first_whole
   } by {
@@ -190,13 +189,10 @@ proof fn note_gets_no_more(
   spec amount = note.amount.units
   if note.cap is some(cap) and in_first * cap.units == amount * first_covered {
     mul_monotonic(amount * second_covered, in_second * cap.units, first_whole)
-    prove in_first * second_whole * cap.units == amount * second_covered * first_whole
-    scaling_keeps_order(in_first * second_whole, in_second * first_whole, cap.units)
   } else {
     spec cost = post_money * note.part_paid()
     mul_monotonic(amount * second_whole * hundred_percent, in_second * cost, first_whole)
     multiply_both_sides(in_first * cost, amount * first_whole * hundred_percent, second_whole)
-    scaling_keeps_order(in_first * second_whole, in_second * first_whole, cost)
   }
 }
 

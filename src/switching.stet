@@ -45,6 +45,7 @@ fn last_on_discount(terms: Terms, note: Note) -> Integer? {
     covered = conversion.exact_covered_value(terms, note, pre_money.value())
     (covered * note.part_paid() > scaled_cap.value()) == (pre_money.value() > last.value())
   } by {
+    // The discounted value of the covered shares is a straight line in the valuation.
     prove conversion.exact_covered_value(terms, note, pre_money.value()) * note.part_paid()
       == pre_money.value() * slope - offset.value()
     scaling_keeps_order(pre_money.value(), last.value(), slope)
