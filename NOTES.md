@@ -14,3 +14,11 @@
 5. Terms that promise the whole company or more are refused, and all other terms are solved.
 6. Rounding never costs a note or the investor a whole share, and never leaves the pool short.
 7. A note really does switch terms at the valuation that's printed for it.
+
+## Other rules
+- When a note's discount and cap tie, it's said to convert on the discount. With no discount, that term is the round's own price.
+- A note's term is chosen on exact shares, before rounding. Close to a switch, both terms may give the same whole shares.
+- A switch is a pre-money valuation, in whole cents, with the investment and all other terms unchanged.
+- A price is shown with at least six places and six significant digits, and a percentage with four places. Shares come from the exact price, not the one that's shown rounded.
+- Names may repeat. Each entry gets its own row, in the order given.
+- A field that isn't known is an error, so that a misspelled term can't be skipped.
