@@ -46,6 +46,11 @@ pub fn settle(terms: Terms) -> CapTable {
     }
   }
 
+  // Whatever its terms say, an early backer never pays more for a share than the new investor.
+  claim if succeeds {
+    every note in result.notes { not note.price.exceeds(result.price) }
+  }
+
   claim if succeeds {
     is_most_affordable(result.investor.value(), terms.investor.amount, result.price)
   }
@@ -112,8 +117,6 @@ fn convert(note: Note, covered: Integer, round_price: Fraction) -> ConvertedNote
   require round_price.numerator.sign() > 0
   claim is_best_conversion(result, note, covered.value(), round_price)
   claim is_most_affordable(result.shares.value(), note.amount, result.price)
-
-  // Whatever its terms say, an early backer never pays more for a share than the new investor.
   claim not result.price.exceeds(round_price)
 
   price = round_price.divided_by(conversion.best_markup(note, covered))

@@ -15,6 +15,10 @@ pub fn Fraction.divided_by(self, divisor: Fraction) -> Fraction {
 }
 
 pub fn Fraction.exceeds(self, other: Fraction) -> Bool {
+  claim result
+    == (@numerator.value() * other.denominator.value()
+      > other.numerator.value() * @denominator.value())
+
   @numerator.mul(other.denominator).compare(other.numerator.mul(@denominator)) > 0
 }
 
