@@ -119,7 +119,15 @@ fn convert(note: Note, covered: Integer, round_price: Fraction) -> ConvertedNote
   claim is_most_affordable(result.shares.value(), note.amount, result.price)
   claim not result.price.exceeds(round_price)
 
-  price = round_price.divided_by(conversion.best_markup(note, covered))
+  markup = conversion.best_markup(note, covered)
+
+  // A markup is at least 1, so dividing by it can't raise the price.
+  proof mul_monotonic(
+    markup.denominator.value(),
+    markup.numerator.value(),
+    round_price.numerator.value() * round_price.denominator.value(),
+  )
+  price = round_price.divided_by(markup)
   term = conversion.better_term(note, covered)
   shares = shares_bought(note.amount, price)
   prove shares.value() == shares_on(term, note, covered.value(), round_price)

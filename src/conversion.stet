@@ -48,6 +48,7 @@ pub spec fn is_larger_markup(note: Note, covered: Int, numerator: Int, denominat
 }
 
 pub fn best_markup(note: Note, covered: Integer) -> Fraction {
+  claim result.numerator.value() >= result.denominator.value()
   claim is_larger_markup(
     note,
     covered.value(),
