@@ -5,6 +5,8 @@ import ./fraction { Fraction }
 import ./ownership { Split, keeps_promises }
 import ./terms { Amount, Holder, Note, PoolSize, Terms, hundred_percent }
 
+part proofs/cap_table
+
 // Prices are exact, in cents per share.
 pub data CapTable {
   split: Split,
@@ -46,6 +48,14 @@ pub fn settle(terms: Terms) -> CapTable {
     }
   }
 
+  // Whole shares can tie close to a switch, so this says which term is reported by the exact
+  // prices.
+  claim if succeeds {
+    every note in result.notes {
+      pays_lower_price(note, result.price, result.split, terms.holders.sum(holder => holder.shares))
+    }
+  }
+
   // Whatever its terms say, an early backer never pays more for a share than the new investor.
   claim if succeeds {
     every note in result.notes { not note.price.exceeds(result.price) }
@@ -79,6 +89,10 @@ pub fn settle(terms: Terms) -> CapTable {
 
   notes =
     terms.notes.map(note => convert(note, conversion.covered_value(terms, note, pre_money), price))
+  prove every i in 0..notes.size { pays_lower_price(notes[i], price, split, existing.value()) } by {
+    price_follows_from_split(terms, split, existing.value(), price, notes[i])
+  }
+
   investor = shares_bought(terms.investor.amount, price)
   issued = existing.add(fraction.total(notes, note => note.shares)).add(investor)
   pool = pool_shares(issued, terms.pool_percent)
@@ -108,9 +122,35 @@ spec fn is_best_conversion(
   price.numerator.value() > 0
     and converted.note == note
     and (if converted.term is :cap(cap) { note.cap == cap })
+    and (converted.term is :cap(_)) == conversion.is_cap_better(note, covered)
     and shares == shares_on(converted.term, note, covered, price)
     and shares >= shares_on(:discount, note, covered, price)
     and (if note.cap is some(cap) { shares >= shares_on(:cap(cap), note, covered, price) })
+}
+
+// The note pays the price of the term that it's said to convert on, which is its cap just when that
+// is strictly cheaper. The cap's price is the cap divided by the exact shares that it covers in the
+// split, where the slices that are left over stand for the `existing` shares.
+spec fn pays_lower_price(
+  converted: ConvertedNote,
+  round_price: Fraction,
+  split: Split,
+  existing: Int,
+) -> Bool {
+  note = converted.note
+  discount_cents = round_price.numerator.value() * (hundred_percent - note.discount_percent.units)
+  discount_shares = round_price.denominator.value() * hundred_percent
+  pays_discount =
+    converted.term is :discount and converted.price.has_value(discount_cents, discount_shares)
+  cap = note.cap else return pays_discount
+
+  cap_cents = cap.units * split.left_over()
+  cap_shares = split.covered_by(note) * existing
+  if cap_cents * discount_shares < discount_cents * cap_shares {
+    converted.term == :cap(cap) and converted.price.has_value(cap_cents, cap_shares)
+  } else {
+    pays_discount
+  }
 }
 
 fn convert(note: Note, covered: Integer, round_price: Fraction) -> ConvertedNote {
@@ -118,6 +158,7 @@ fn convert(note: Note, covered: Integer, round_price: Fraction) -> ConvertedNote
   claim is_best_conversion(result, note, covered.value(), round_price)
   claim is_most_affordable(result.shares.value(), note.amount, result.price)
   claim not result.price.exceeds(round_price)
+  claim is_priced_by_term(result, covered.value(), round_price)
 
   markup = conversion.best_markup(note, covered)
 

@@ -28,6 +28,14 @@ test "a cap that excludes the pool gives a note its part of the holders' and not
   expect counts(Terms { ..dollar_round, notes: [safe] }) == "500000 1714285 857143 8571428"
 }
 
+test "a cent above its switch a note is on its cap, though the whole shares are the same" {
+  terms = Terms { ..dollar_round, holders: [Holder { name: "Ada", shares: 100 }], notes: [angel] }
+  tied = settle(Terms { ..terms, pre_money: 5_000_000 }).notes[0]
+  above = settle(Terms { ..terms, pre_money: 5_000_000.01 }).notes[0]
+  expect tied.shares == above.shares
+  expect tied.term == :discount and above.term == :cap(4_000_000)
+}
+
 test "promising the whole company is refused, and a hair less is solved" {
   expect settle(Terms { ..dollar_round, pool_percent: 65 }) fails Overpromised { .. }
   expect settle(Terms { ..dollar_round, pool_percent: 64.9999 }).total.to_int() == 5_500_000_000_000

@@ -33,8 +33,17 @@ fn markup(note: Note, term: Term, covered: Integer) -> Fraction {
   }
 }
 
+// Whether the note's cap is below the discounted value of the shares that it covers.
+pub spec fn is_cap_better(note: Note, covered: Int) -> Bool {
+  note.cap is some(cap)
+    and cap.units * hundred_percent * hundred_percent
+      < covered * (hundred_percent - note.discount_percent.units)
+}
+
 // The term with the larger markup. A tie gives the same shares, and is called the discount.
 pub fn better_term(note: Note, covered: Integer) -> Term {
+  claim (result is :cap(_)) == is_cap_better(note, covered.value())
+
   cap = note.cap else return :discount
   by_cap = markup(note, :cap(cap), covered)
   if by_cap.exceeds(markup(note, :discount, covered)) { :cap(cap) } else { :discount }

@@ -8,6 +8,11 @@ pub fn Fraction.new(take numerator: Integer, take denominator: Integer) -> Fract
   Fraction { numerator, denominator }
 }
 
+// Whether this fraction equals `top / bottom`.
+pub spec fn Fraction.has_value(self, top: Int, bottom: Int) -> Bool {
+  @numerator.value() * bottom == top * @denominator.value()
+}
+
 pub fn Fraction.divided_by(self, divisor: Fraction) -> Fraction {
   require divisor.numerator.sign() > 0
 

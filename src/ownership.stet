@@ -45,6 +45,10 @@ pub spec fn covered_slices(note: Note, whole: Int, investor: Int, pool: Int) -> 
   if note.cap_excludes_pool { whole - investor - pool } else { whole - investor }
 }
 
+pub spec fn Split.covered_by(self, note: Note) -> Int {
+  covered_slices(note, @whole.value(), @investor.value(), @pool.value())
+}
+
 // A note gets at least what its money buys on each of its terms, and exactly that on one of them.
 // The cap's price is the cap divided by the number of slices that it covers.
 pub spec fn gets_better_term(
