@@ -48,8 +48,7 @@ pub fn settle(terms: Terms) -> CapTable {
     }
   }
 
-  // Whole shares can tie close to a switch, so this says which term is reported by the exact
-  // prices.
+  // Whole shares can tie close to a switch, so the exact prices decide which term is reported.
   claim if succeeds {
     every note in result.notes {
       pays_lower_price(note, result.price, result.split, terms.holders.sum(holder => holder.shares))
@@ -67,6 +66,28 @@ pub fn settle(terms: Terms) -> CapTable {
 
   claim if succeeds {
     is_smallest_pool(result.pool.value(), result.total.value(), terms.pool_percent)
+  }
+
+  // The notes and the investor get their exact part of the split, rounded down. The slices that are
+  // left over stand for the existing shares.
+  claim if succeeds {
+    split = result.split
+    existing = terms.holders.sum(holder => holder.shares)
+    is_rounded_down(result.investor.value(), split.investor.value() * existing, split.left_over())
+      and every i in 0..terms.notes.size {
+        is_rounded_down(
+          result.notes[i].shares.value(),
+          split.notes[i].value() * existing,
+          split.left_over(),
+        )
+      }
+  }
+
+  // Rounding adds less than one share to the exact total, so it can't dilute the existing holders
+  // by more than that.
+  claim if succeeds {
+    (result.total.value() - 1) * result.split.left_over()
+      < result.split.whole.value() * terms.holders.sum(holder => holder.shares)
   }
 
   claim if succeeds { result.holders == terms.holders }
@@ -89,14 +110,23 @@ pub fn settle(terms: Terms) -> CapTable {
 
   notes =
     terms.notes.map(note => convert(note, conversion.covered_value(terms, note, pre_money), price))
-  prove every i in 0..notes.size { pays_lower_price(notes[i], price, split, existing.value()) } by {
-    price_follows_from_split(terms, split, existing.value(), price, notes[i])
-  }
+  proof notes_follow_split(terms, split, existing.value(), price, notes)
 
   investor = shares_bought(terms.investor.amount, price)
   issued = existing.add(fraction.total(notes, note => note.shares)).add(investor)
   pool = pool_shares(issued, terms.pool_percent)
-  CapTable { split, price, holders: terms.holders, notes, investor, pool, total: issued.add(pool) }
+  settled = CapTable {
+    split,
+    price,
+    holders: terms.holders,
+    notes,
+    investor,
+    pool,
+    total: issued.add(pool),
+  }
+
+  proof total_follows_split(terms, settled)
+  settled
 }
 
 // The whole shares that a note would get on one term. The discount comes off the round's price,
@@ -137,6 +167,8 @@ spec fn pays_lower_price(
   split: Split,
   existing: Int,
 ) -> Bool {
+  opaque
+
   note = converted.note
   discount_cents = round_price.numerator.value() * (hundred_percent - note.discount_percent.units)
   discount_shares = round_price.denominator.value() * hundred_percent
@@ -204,6 +236,10 @@ spec fn is_most_affordable(shares: Int, amount: Amount, price: Fraction) -> Bool
   shares * price.numerator.value()
     <= amount.units * price.denominator.value()
     < (shares + 1) * price.numerator.value()
+}
+
+spec fn is_rounded_down(shares: Int, top: Int, bottom: Int) -> Bool {
+  shares * bottom <= top < (shares + 1) * bottom
 }
 
 fn shares_bought(amount: Amount, price: Fraction) -> Integer {

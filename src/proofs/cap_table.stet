@@ -12,7 +12,51 @@ spec fn is_priced_by_term(converted: ConvertedNote, covered: Int, round_price: F
   }
 }
 
-proof fn price_follows_from_split(
+// The split is the round's solution, and at the price its left-over slices are the existing shares.
+spec fn is_solution(terms: Terms, split: Split, existing: Int, price: Fraction) -> Bool {
+  post_money = terms.pre_money.units + terms.investor.amount.units
+  keeps_promises(split, terms, terms.pre_money.units)
+    and split.left_over() > 0
+    and existing > 0
+    and price.has_value(post_money * split.left_over(), existing * split.whole.value())
+}
+
+proof fn notes_follow_split(
+  terms: Terms,
+  split: Split,
+  existing: Int,
+  price: Fraction,
+  notes: [ConvertedNote],
+) {
+  require is_solution(terms, split, existing, price), notes.size == terms.notes.size
+  require every i in 0..notes.size {
+    covered = conversion.exact_covered_value(terms, terms.notes[i], terms.pre_money.units)
+    is_best_conversion(notes[i], terms.notes[i], covered, price)
+      and is_priced_by_term(notes[i], covered, price)
+      and is_most_affordable(notes[i].shares.value(), terms.notes[i].amount, notes[i].price)
+  }
+
+  claim every i in 0..notes.size {
+    pays_lower_price(notes[i], price, split, existing)
+      and is_rounded_down(
+        notes[i].shares.value(),
+        split.notes[i].value() * existing,
+        split.left_over(),
+      )
+  } by {
+    price_follows_split(terms, split, existing, price, notes[i])
+    shares_follow_split(
+      terms.pre_money.units + terms.investor.amount.units,
+      split,
+      existing,
+      price,
+      notes[i],
+      split.notes[i].value(),
+    )
+  }
+}
+
+proof fn price_follows_split(
   terms: Terms,
   split: Split,
   existing: Int,
@@ -23,8 +67,7 @@ proof fn price_follows_from_split(
   spec post_money = terms.pre_money.units + terms.investor.amount.units
   spec covered = conversion.exact_covered_value(terms, note, terms.pre_money.units)
 
-  require keeps_promises(split, terms, terms.pre_money.units), split.left_over() > 0
-  require price.has_value(post_money * split.left_over(), existing * split.whole.value())
+  require is_solution(terms, split, existing, price)
   require is_best_conversion(converted, note, covered, price)
   require is_priced_by_term(converted, covered, price)
 
@@ -73,5 +116,135 @@ proof fn cap_prices_agree(
     note_price.has_value(cap * left_over, cap_shares)
   }
 
-  prove lead_by_number * hundred_percent == lead_by_value * (left_over * shares)
+  fraction.same_sign(lead_by_number, hundred_percent, lead_by_value, left_over * shares)
+}
+
+proof fn shares_follow_split(
+  post_money: Int,
+  split: Split,
+  existing: Int,
+  price: Fraction,
+  converted: ConvertedNote,
+  slices: Int,
+) {
+  spec note = converted.note
+  spec whole = split.whole.value()
+
+  require post_money > 0, whole > 0, existing > 0, split.left_over() > 0
+  require price.has_value(post_money * split.left_over(), existing * whole)
+  require ownership.gets_better_term(note, slices, post_money, whole, split.covered_by(note))
+  require pays_lower_price(converted, price, split, existing)
+  require is_most_affordable(converted.shares.value(), note.amount, converted.price)
+
+  claim is_rounded_down(converted.shares.value(), slices * existing, split.left_over())
+
+  spec (cents, shares) = (price.numerator.value(), price.denominator.value())
+  spec (amount, left_over) = (note.amount.units, split.left_over())
+  spec covered = split.covered_by(note)
+  spec paid = note.part_paid()
+  if note.cap is some(cap) {
+    spec lead =
+      cents * paid * (covered * existing) - cap.units * left_over * (shares * hundred_percent)
+    spec lead_in_slices = covered * post_money * paid - cap.units * whole * hundred_percent
+    spec beyond_discount = slices * post_money * paid - amount * whole * hundred_percent
+    spec beyond_cap = slices * cap.units - amount * covered
+    fraction.same_sign(lead, whole, lead_in_slices, left_over * shares)
+    fraction.same_sign(
+      beyond_discount * cap.units - beyond_cap * (post_money * paid),
+      1,
+      lead_in_slices,
+      amount,
+    )
+    prove if lead > 0 { beyond_cap == 0 } else { beyond_discount == 0 }
+  }
+
+  prove converted.price.has_value(amount * left_over, slices * existing) by {
+    if converted.term is :cap(cap) {
+      prove slices * cap.units == amount * covered
+      prove converted.price.has_value(cap.units * left_over, covered * existing)
+      fraction.has_equal_value(
+        converted.price,
+        cap.units * left_over,
+        covered * existing,
+        amount * left_over,
+        slices * existing,
+      )
+    } else {
+      prove slices * post_money * paid == amount * whole * hundred_percent
+      prove converted.price.has_value(cents * paid, shares * hundred_percent)
+      prove cents * paid * (slices * existing) == amount * left_over * (shares * hundred_percent)
+      fraction.has_equal_value(
+        converted.price,
+        cents * paid,
+        shares * hundred_percent,
+        amount * left_over,
+        slices * existing,
+      )
+    }
+  }
+
+  buys_exact_part(
+    converted.shares.value(),
+    note.amount,
+    converted.price,
+    slices * existing,
+    left_over,
+  )
+}
+
+// If `top / bottom` shares cost just the amount, it can afford that many, rounded down.
+proof fn buys_exact_part(shares: Int, amount: Amount, price: Fraction, top: Int, bottom: Int) {
+  require bottom > 0, price.has_value(amount.units * bottom, top)
+  require is_most_affordable(shares, amount, price)
+  claim is_rounded_down(shares, top, bottom)
+}
+
+// The other holdings are rounded down, so only the pool's last share can exceed the exact total.
+proof fn total_follows_split(terms: Terms, settled: CapTable) {
+  spec (split, price, notes) = (settled.split, settled.price, settled.notes)
+  spec (investor, total) = (settled.investor.value(), settled.total.value())
+  spec existing = terms.holders.sum(holder => holder.shares)
+  spec issued = existing + notes.sum(note => note.shares.value()) + investor
+  spec (whole, left_over) = (split.whole.value(), split.left_over())
+
+  require is_solution(terms, split, existing, price), terms.pool_percent < 100
+  require notes.size == terms.notes.size
+  require every i in 0..notes.size {
+    is_rounded_down(notes[i].shares.value(), split.notes[i].value() * existing, left_over)
+  }
+
+  require is_most_affordable(investor, terms.investor.amount, price)
+  require total == issued + settled.pool.value()
+  require is_smallest_pool(settled.pool.value(), total, terms.pool_percent)
+
+  claim is_rounded_down(investor, split.investor.value() * existing, left_over)
+  claim (total - 1) * left_over < whole * existing
+
+  buys_exact_part(
+    investor,
+    terms.investor.amount,
+    price,
+    split.investor.value() * existing,
+    left_over,
+  )
+  rounded_sum(notes, split.notes, existing, left_over)
+  prove issued * left_over <= (whole - split.pool.value()) * existing
+
+  spec outside_pool = hundred_percent - terms.pool_percent.units
+  prove (total - 1) * outside_pool < issued * hundred_percent
+  mul_monotonic((total - 1) * outside_pool + 1, issued * hundred_percent, left_over)
+  prove (whole - split.pool.value()) * existing * hundred_percent == whole * existing * outside_pool
+  scaling_keeps_order((total - 1) * left_over, whole * existing, outside_pool)
+}
+
+proof fn rounded_sum(notes: [ConvertedNote], exact: [Integer], existing: Int, left_over: Int) {
+  require notes.size == exact.size
+  require every i in 0..notes.size {
+    notes[i].shares.value() * left_over <= exact[i].value() * existing
+  }
+
+  claim notes.sum(note => note.shares.value()) * left_over
+    <= exact.sum(slices => slices.value()) * existing
+
+  if notes.size > 0 { rounded_sum(notes[1..], exact[1..], existing, left_over) }
 }
