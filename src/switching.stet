@@ -1,9 +1,10 @@
 // The pre-money valuations at which notes would switch terms, if all else stayed the same.
 import big { Integer }
-import ./conversion
+import ./cap_table
+import ./conversion { Term }
 import ./fraction { Fraction }
 import ./ownership
-import ./terms { Note, Terms, hundred_percent }
+import ./terms { Amount, Note, Terms, hundred_percent }
 
 pub data Switch {
   valuation: Integer,  // In cents. The note takes its discount up to this, and its cap above it.
@@ -15,7 +16,7 @@ pub fn find(terms: Terms) -> List<Switch?> {
   require terms.pool_percent < 100
   claim result.size == terms.notes.size
   claim every i in 0..terms.notes.size {
-    result[i]?.valuation == last_on_discount(terms, terms.notes[i])
+    is_last_on_discount(terms, terms.notes[i], result[i]?.valuation)
   }
 
   valuations = terms.notes.map(note => last_on_discount(terms, note))
@@ -26,13 +27,53 @@ pub fn find(terms: Terms) -> List<Switch?> {
   })
 }
 
-// The highest valuation at which the note takes its discount, or none if it always does.
+// Settle the round at any valuation, its own included, and a note is reported on its cap just when
+// that valuation is above the note's switch.
+pub proof fn round_switches_there(terms: Terms, pre_money: Amount) {
+  spec moved = Terms { ..terms, pre_money }
+
+  require terms.pool_percent < 100
+
+  claim if find(terms) returns switches {
+    if cap_table.settle(moved) returns settled {
+      every i in 0..terms.notes.size {
+        is_on_its_side(settled.notes[i].term, switches[i], pre_money.units)
+      }
+    }
+  }
+
+  if find(terms) returns switches {
+    if cap_table.settle(moved) returns settled {
+      prove every i in 0..terms.notes.size {
+        is_on_its_side(settled.notes[i].term, switches[i], pre_money.units)
+      } by {
+        spec covered = conversion.exact_covered_value(terms, terms.notes[i], pre_money.units)
+        prove is_last_on_discount(terms, terms.notes[i], switches[i]?.valuation)
+        prove covered == conversion.exact_covered_value(moved, terms.notes[i], pre_money.units)
+        prove (settled.notes[i].term is :cap(_))
+          == conversion.is_cap_better(terms.notes[i], covered)
+      }
+    }
+  }
+}
+
+// The term is the one that the switch foretells for this valuation.
+pub spec fn is_on_its_side(term: Term, found: Switch?, pre_money: Int) -> Bool {
+  (term is :cap(_)) == (found is some(switch) and pre_money > switch.valuation.value())
+}
+
+// `last` is the highest valuation at which the note takes its discount, or none if it has no cap.
+pub spec fn is_last_on_discount(terms: Terms, note: Note, last: Integer?) -> Bool {
+  valuation = last else return note.cap is none
+  valuation.value() > 0 and every pre_money: Int {
+    conversion.is_cap_better(note, conversion.exact_covered_value(terms, note, pre_money))
+      == (pre_money > valuation.value())
+  }
+}
+
 fn last_on_discount(terms: Terms, note: Note) -> Integer? {
   require terms.pool_percent < 100
-  claim every pre_money: Integer {
-    term = conversion.better_term(note, conversion.covered_value(terms, note, pre_money))
-    (term is :cap(_)) == (result is some(last) and pre_money.value() > last.value())
-  }
+  claim is_last_on_discount(terms, note, result)
 
   // The terms tie when (pre-money - excluded × (pre-money + investment)) × part paid = cap.
   cap = try note.cap
@@ -41,14 +82,14 @@ fn last_on_discount(terms: Terms, note: Note) -> Integer? {
   offset = Integer.from_int(terms.investor.amount.units).mul_int(excluded * note.part_paid())
   slope = (hundred_percent - excluded) * note.part_paid()
   last = Fraction(scaled_cap.add(offset), Integer.from_int(slope)).floor()
-  prove every pre_money: Integer {
-    covered = conversion.exact_covered_value(terms, note, pre_money.value())
-    (covered * note.part_paid() > scaled_cap.value()) == (pre_money.value() > last.value())
+  prove every pre_money: Int {
+    covered = conversion.exact_covered_value(terms, note, pre_money)
+    (covered * note.part_paid() > scaled_cap.value()) == (pre_money > last.value())
   } by {
     // The discounted value of the covered shares is a straight line in the valuation.
-    prove conversion.exact_covered_value(terms, note, pre_money.value()) * note.part_paid()
-      == pre_money.value() * slope - offset.value()
-    scaling_keeps_order(pre_money.value(), last.value(), slope)
+    prove conversion.exact_covered_value(terms, note, pre_money) * note.part_paid()
+      == pre_money * slope - offset.value()
+    scaling_keeps_order(pre_money, last.value(), slope)
   }
 
   last
