@@ -4,6 +4,8 @@ import ./conversion
 import ./fraction { Fraction }
 import ./terms { Note, Terms, hundred_percent }
 
+part proofs/ownership
+
 // The company after the round, cut into `whole` equal slices. There are enough of them that every
 // promise is a whole number of slices.
 pub data Split { whole: Integer, investor: Integer, pool: Integer, notes: List<Integer> }
@@ -166,6 +168,50 @@ pub proof fn solution_is_unique(terms: Terms, pre_money: Int, first: Split, seco
   }
 
   proportional_sums(first.notes, second_whole, second.notes, first_whole)
+}
+
+// A round that works at one valuation works at every higher one.
+pub proof fn higher_valuation_is_solved(
+  terms: Terms,
+  low_valuation: Int,
+  low: Split,
+  high_valuation: Int,
+  high: Split,
+) {
+  require 0 < low_valuation <= high_valuation
+  require keeps_promises(low, terms, low_valuation), keeps_promises(high, terms, high_valuation)
+  require low.left_over() > 0
+  claim high.left_over() > 0
+
+  spec low_post = low_valuation + terms.investor.amount.units
+  spec high_post = high_valuation + terms.investor.amount.units
+
+  // The room for the notes and the holders grows as the investor's part shrinks.
+  prove every i in 0..low.notes.size { low.notes[i].value() >= 0 } by {
+    note_gets_something(terms.notes[i], low.notes[i].value(), low_post, low)
+  }
+
+  prove low.notes.sum(slices => slices.value()) >= 0
+  room_grows(terms, low_post, low, high_post, high)
+
+  // No note takes a larger part of that room, so together they still don't fill it.
+  prove every i in 0..terms.notes.size {
+    high.notes[i].value() * low.room() <= low.notes[i].value() * high.room()
+  } by {
+    note_takes_less_room(
+      terms.notes[i],
+      low_post,
+      low,
+      low.notes[i].value(),
+      high_post,
+      high,
+      high.notes[i].value(),
+    )
+  }
+
+  sums_keep_order(high.notes, low.room(), low.notes, high.room())
+  scaling_keeps_order(low.notes.sum(slices => slices.value()), low.room(), high.room())
+  scaling_keeps_order(high.notes.sum(slices => slices.value()), high.room(), low.room())
 }
 
 // The term that a note takes in the first split is open to it in the second too.

@@ -1,14 +1,16 @@
 // The pre-money valuations at which notes would switch terms, if all else stayed the same.
 import big { Integer }
-import ./cap_table
+import ./cap_table { Overpromised }
 import ./conversion { Term }
 import ./fraction { Fraction }
-import ./ownership
+import ./ownership { Split, keeps_promises }
 import ./terms { Amount, Note, Terms, hundred_percent }
+
+part proofs/switching
 
 pub data Switch {
   valuation: Integer,  // In cents. The note takes its discount up to this, and its cap above it.
-  is_refused: Bool,    // At this valuation, the terms would promise too much.
+  is_refused: Bool,    // At this valuation and below, the terms would promise too much.
 }
 
 // Returns a switch for each note, or none for a note that has no cap.
@@ -17,6 +19,12 @@ pub fn find(terms: Terms) -> List<Switch?> {
   claim result.size == terms.notes.size
   claim every i in 0..terms.notes.size {
     is_last_on_discount(terms, terms.notes[i], result[i]?.valuation)
+  }
+
+  claim every found in result {
+    if found is some(switch) {
+      switch.is_refused == is_refused_up_to(terms, switch.valuation.value())
+    }
   }
 
   valuations = terms.notes.map(note => last_on_discount(terms, note))
@@ -54,6 +62,29 @@ pub proof fn round_switches_there(terms: Terms, pre_money: Amount) {
           == conversion.is_cap_better(terms.notes[i], covered)
       }
     }
+  }
+}
+
+// The round is refused at or below a switch that's marked, and solved at or above one that isn't.
+pub proof fn refusal_is_foretold(terms: Terms, switch: Switch, pre_money: Amount) {
+  spec moved = Terms { ..terms, pre_money }
+  spec rise = pre_money.units - switch.valuation.value()
+
+  require terms.pool_percent < 100
+  require find(terms).has(switch)
+
+  claim if cap_table.settle(moved) returns _ { not (switch.is_refused and rise <= 0) }
+  claim if cap_table.settle(moved) fails Overpromised { .. } { switch.is_refused or rise < 0 }
+
+  prove switch.is_refused == is_refused_up_to(terms, switch.valuation.value())
+  refusal_covers_lower(terms, pre_money.units, switch.valuation.value())
+  refusal_covers_lower(terms, switch.valuation.value(), pre_money.units)
+  if cap_table.settle(moved) returns settled {
+    refusal_reaches_down(terms, pre_money.units, settled.split)
+  }
+
+  if cap_table.settle(moved) fails Overpromised { split } {
+    refusal_reaches_down(terms, pre_money.units, split)
   }
 }
 
@@ -95,11 +126,61 @@ fn last_on_discount(terms: Terms, note: Note) -> Integer? {
   last
 }
 
+// No valuation up to this one has a solution that leaves anything for the existing holders.
+spec fn is_refused_up_to(terms: Terms, highest: Int) -> Bool {
+  opaque
+
+  every pre_money in 1..=highest {
+    every split: Split {
+      if keeps_promises(split, terms, pre_money) { split.left_over() <= 0 }
+    }
+  }
+}
+
+fn is_refused_at(terms: Terms, valuation: Integer) -> Bool {
+  require valuation.sign() > 0
+  claim result == is_refused_up_to(terms, valuation.value())
+
+  split = ownership.divide(terms, valuation)
+  proof refusal_reaches_down(terms, valuation.value(), split)
+  split.is_overpromised()
+}
+
 // A round that's refused at one valuation is refused at every lower one, so a binary search will
 // do. That saves solving the round again for every note.
 fn highest_refused(terms: Terms, take valuations: List<Integer>) -> Integer? {
+  claim every valuation in old valuations {
+    is_refused_up_to(terms, valuation.value())
+      == (result is some(highest) and valuation.value() <= highest.value())
+  }
+
   valuations.sort_with((a, b) => a.compare(b) < 0)
-  refused =
-    valuations.partition_point(valuation => ownership.divide(terms, valuation).is_overpromised())
+  prove every i in 0..valuations.size {
+    every j in 0..i { valuations[j].value() <= valuations[i].value() }
+  }
+
+  // This is `partition_point`, written out so that the proof can see what each call returned.
+  var refused = 0, end = valuations.size
+  while refused < end {
+    invariant refused == 0 or is_refused_up_to(terms, valuations[refused - 1].value())
+    invariant end == valuations.size or not is_refused_up_to(terms, valuations[end].value())
+
+    middle = (refused + end) / 2
+    if is_refused_at(terms, valuations[middle]) { refused = middle + 1 } else { end = middle }
+  }
+
+  prove every i in 0..valuations.size {
+    is_refused_up_to(terms, valuations[i].value())
+      == (refused > 0 and valuations[i].value() <= valuations[refused - 1].value())
+  } by {
+    if refused > 0 {
+      refusal_covers_lower(terms, valuations[i].value(), valuations[refused - 1].value())
+    }
+
+    if i >= refused {
+      refusal_covers_lower(terms, valuations[refused].value(), valuations[i].value())
+    }
+  }
+
   valuations[..refused].last()
 }
