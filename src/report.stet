@@ -9,9 +9,36 @@ import ./ownership { Split }
 import ./switching { Switch }
 import ./terms { Note, Terms }
 
+table Kind | label: Str {
+  existing | "existing"
+  note     | "note"
+  investor | "investor"
+  pool     | "new pool"
+}
+
+data Holding { name: Str, kind: Kind, shares: Integer }
+
+// What the report needs of the table, all of which `settle` claims.
+pub spec fn is_table_for(terms: Terms, settled: CapTable) -> Bool {
+  settled.holders == terms.holders
+    and settled.notes.size == terms.notes.size
+    and (every i, note in terms.notes {
+      covered = conversion.exact_covered_value(terms, note, terms.pre_money.units)
+      settled.notes[i].note == note
+        and (settled.notes[i].term is :cap(_)) == conversion.is_cap_better(note, covered)
+    })
+    and settled.total.value()
+      == settled.holders.sum(holder => holder.shares)
+        + settled.notes.sum(note => note.shares.value())
+        + settled.investor.value()
+        + settled.pool.value()
+}
+
 pub fn solved(terms: Terms, settled: CapTable) -> Text {
-  var sections: List<Text> = [summary(terms, settled), holdings(terms, settled)]
-  if not terms.notes.is_empty() { sections.push(conversions(settled, switching.find(terms))) }
+  proved require is_table_for(terms, settled)
+
+  var sections: List<Text> = [summary(terms, settled), holdings_table(terms, settled)]
+  if not terms.notes.is_empty() { sections.push(conversions(terms, settled)) }
   sections.join("\n")
 }
 
@@ -37,28 +64,65 @@ fn summary(terms: Terms, settled: CapTable) -> Text {
   unicode.format_table(rows, [])
 }
 
-fn holdings(terms: Terms, settled: CapTable) -> Text {
+spec fn Holding.shows(self, name: Str, kind: Kind, shares: Int) -> Bool {
+  @name == name and @kind == kind and @shares.value() == shares
+}
+
+fn holdings(terms: Terms, settled: CapTable) -> List<Holding> {
+  proved require is_table_for(terms, settled)
+
+  // Everyone has one row, in the order given, with their own name and shares.
+  spec first_note = terms.holders.size
+  spec investor_row = first_note + terms.notes.size
+  claim result.size == investor_row + 2
+  claim every i, holder in terms.holders { result[i].shows(holder.name, :existing, holder.shares) }
+  claim every i, note in terms.notes {
+    result[first_note + i].shows(note.name, :note, settled.notes[i].shares.value())
+  }
+
+  claim result[investor_row].shows(terms.investor.name, :investor, settled.investor.value())
+  claim result[investor_row + 1].shows("Employee pool", :pool, settled.pool.value())
+
+  claim result.sum(row => row.shares.value()) == settled.total.value()
+
+  var rows = settled.holders.map(holder => Holding {
+    name: holder.name,
+    kind: :existing,
+    shares: Integer.from_int(holder.shares),
+  })
+
+  rows.append(settled.notes.map(converted => Holding {
+    name: converted.note.name,
+    kind: :note,
+    shares: converted.shares,
+  }))
+
+  rows.push(Holding { name: terms.investor.name, kind: :investor, shares: settled.investor })
+  rows.push(Holding { name: "Employee pool", kind: :pool, shares: settled.pool })
+  rows
+}
+
+fn holdings_table(terms: Terms, settled: CapTable) -> Text {
+  proved require is_table_for(terms, settled)
+
   total = settled.total
   var rows: List<List<Text>> = [["Holder", "Kind", "Shares", "Ownership"]]
-  for holder in settled.holders {
-    rows.push(holding(holder.name, "existing", Integer.from_int(holder.shares), total))
+  for row in holdings(terms, settled) {
+    rows.push(cells(row.name, row.kind.label, row.shares, total))
   }
 
-  for converted in settled.notes {
-    rows.push(holding(converted.note.name, "note", converted.shares, total))
-  }
-
-  rows.push(holding(terms.investor.name, "investor", settled.investor, total))
-  rows.push(holding("Employee pool", "new pool", settled.pool, total))
-  rows.push(holding("Total", "", total, total))
+  rows.push(cells("Total", "", total, total))
   unicode.format_table(rows, [:left, :left, :right, :right])
 }
 
-fn holding(name: Str, kind: Str, shares: Integer, total: Integer) -> List<Text> {
+fn cells(name: Str, kind: Str, shares: Integer, total: Integer) -> List<Text> {
   [name, kind, figures.shares(shares), figures.percent(shares, total)]
 }
 
-fn conversions(settled: CapTable, switches: [Switch?]) -> Text {
+fn conversions(terms: Terms, settled: CapTable) -> Text {
+  proved require is_table_for(terms, settled)
+
+  switches = switching.find(terms)
   var rows: List<List<Text>> = [["Note", "Amount", "Price", "Converts on", "Switches (pre-money)"]]
   for at, converted in settled.notes {
     rows.push([
@@ -66,7 +130,7 @@ fn conversions(settled: CapTable, switches: [Switch?]) -> Text {
       figures.amount(converted.note.amount),
       figures.price(converted.price),
       describe_term(converted.note, converted.term),
-      describe_switch(converted, switches[at]),
+      describe_switch(terms, converted, switches[at]),
     ])
   }
 
@@ -82,7 +146,12 @@ fn describe_term(note: Note, term: Term) -> Text {
   }
 }
 
-fn describe_switch(converted: ConvertedNote, found: Switch?) -> Text {
+fn describe_switch(terms: Terms, converted: ConvertedNote, found: Switch?) -> Text {
+  // The switch is this note's own, and the term, which chooses the words, is on the right side of
+  // it.
+  proved require switching.is_last_on_discount(terms, converted.note, found?.valuation)
+  proved require switching.is_on_its_side(converted.term, found, terms.pre_money.units)
+
   switch = found else return "never (no cap)"
   valuation = figures.dollars(switch.valuation)
   if converted.term is :discount { return "to cap above {valuation}" }
