@@ -81,7 +81,9 @@ fn expect_model_agrees(terms: Terms) {
   }
 }
 
-test "lifelike rounds match the model" (sketch: Sketch) { expect_model_agrees(sketch.terms()) }
+test "lifelike and uneven rounds match the model" (sketch: Sketch) {
+  expect_model_agrees(sketch.terms())
+}
 
 test "extreme rounds match the model" (terms: Terms) {
   expect_model_agrees(Terms { ..terms, notes: terms.notes.first_items(max_model_notes) })

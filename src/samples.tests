@@ -22,29 +22,60 @@ pub fn over(numerator: Int, denominator: Int) -> Fraction {
   Fraction(Integer.from_int(numerator), Integer.from_int(denominator))
 }
 
-// Generated Terms nearly always promise too much. A Sketch gives rounds of a lifelike size, in
-// round numbers so that ties are common.
-pub data Sketch { pre_money: u8, investment: u8, pool: u8, shares: u32, notes: List<NoteSketch> }
+// Generated Terms nearly always promise too much. A Sketch gives rounds that can usually be solved.
+// Without an `oddness` they're of a lifelike size, in round numbers so that ties are common.
+pub data Sketch {
+  pre_money: u8,
+  investment: u8,
+  pool: u8,
+  shares: u32,
+  other_holders: List<u32>,
+  notes: List<NoteSketch>,
+  oddness: Oddness?,
+}
+
 pub data NoteSketch { amount: u8, discount: u8, cap: u8?, cap_excludes_pool: Bool }
+
+// Makes every amount and percentage uneven, and the round as small as cents or as large as
+// trillions of dollars.
+pub data Oddness { cents_per_step: u32, extra_cents: u8, extra_percent: u16 }
 
 // The model takes twice as long for each note.
 pub const max_model_notes = 5
 
-fn steps_of(dollars: Int, count: Int) -> Amount { Dollars.units((count + 1) * dollars * 100) }
-fn up_to_35_percent(seed: Int) -> Percent { Percent.units(seed % 8 * 50_000) }
+// A step is $10,000 in a lifelike round.
+fn Sketch.amount(self, steps: Int, count: Int) -> Amount {
+  odd = @oddness else return Dollars.units((count + 1) * steps * 1_000_000)
+  Dollars.units((count + 1) * steps * (Int(odd.cents_per_step) + 1) + odd.extra_cents)
+}
 
+fn Sketch.percent(self, seed: Int) -> Percent {
+  Percent.units(seed % 8 * 50_000 + (@oddness?.extra_percent else 0))
+}
+
+// Everyone has a name of their own, so that a test can tell if two are swapped.
 pub fn Sketch.terms(self) -> Terms {
-  Terms {
-    pre_money: steps_of(1_000_000, @pre_money),
-    investor: Investor { name: "Fund", amount: steps_of(100_000, @investment) },
-    pool_percent: up_to_35_percent(@pool),
-    holders: [Holder { name: "Ada", shares: Int(@shares) + 1 }],
-    notes: @notes.first_items(max_model_notes).map(note => Note {
-      name: "Angel",
-      amount: steps_of(10_000, note.amount),
-      discount_percent: up_to_35_percent(note.discount),
-      cap: note.cap.map(cap => steps_of(200_000, cap)),
+  var holders: List<Holder> = [Holder { name: "Ada", shares: Int(@shares) + 1 }]
+  for at, shares in @other_holders.first_items(3) {
+    holders.push(Holder { name: "Holder {at}", shares: Int(shares) + 1 })
+  }
+
+  var notes = List<Note>()
+  for at, note in @notes.first_items(max_model_notes) {
+    notes.push(Note {
+      name: "Angel {at}",
+      amount: @amount(1, note.amount),
+      discount_percent: @percent(note.discount),
+      cap: note.cap.map(cap => @amount(20, cap)),
       cap_excludes_pool: note.cap_excludes_pool,
-    }),
+    })
+  }
+
+  Terms {
+    pre_money: @amount(100, @pre_money),
+    investor: Investor { name: "Fund", amount: @amount(10, @investment) },
+    pool_percent: @percent(@pool),
+    holders,
+    notes,
   }
 }
