@@ -6,30 +6,29 @@ import ./terms { Note, Percent, Terms }
 
 pub data Ratio { top: Integer, bottom: Integer }
 
-fn whole(number: Int) -> Ratio {
-  Ratio { top: Integer.from_int(number), bottom: Integer.from_int(1) }
-}
+pub fn exactly(number: Integer) -> Ratio { Ratio { top: number, bottom: Integer.from_int(1) } }
+pub fn whole(number: Int) -> Ratio { exactly(Integer.from_int(number)) }
 
 fn rate(percent: Percent) -> Ratio { whole(percent.units).over(whole(1_000_000)) }
 
-fn Ratio.plus(self, other: Ratio) -> Ratio {
+pub fn Ratio.plus(self, other: Ratio) -> Ratio {
   Ratio {
     top: @top.mul(other.bottom).add(other.top.mul(@bottom)),
     bottom: @bottom.mul(other.bottom),
   }
 }
 
-fn Ratio.times(self, other: Ratio) -> Ratio {
+pub fn Ratio.times(self, other: Ratio) -> Ratio {
   Ratio { top: @top.mul(other.top), bottom: @bottom.mul(other.bottom) }
 }
 
-fn Ratio.minus(self, other: Ratio) -> Ratio { @plus(other.times(whole(-1))) }
+pub fn Ratio.minus(self, other: Ratio) -> Ratio { @plus(other.times(whole(-1))) }
 
-fn Ratio.over(self, other: Ratio) -> Ratio {
+pub fn Ratio.over(self, other: Ratio) -> Ratio {
   @times(Ratio { top: other.bottom, bottom: other.top })
 }
 
-fn Ratio.is_positive(self) -> Bool { @top.sign() * @bottom.sign() > 0 }
+pub fn Ratio.is_positive(self) -> Bool { @top.sign() * @bottom.sign() > 0 }
 
 pub fn Ratio.floor(self) -> Integer { @top.div_rounded(@bottom, :floor) else panic("divided by 0") }
 
@@ -61,9 +60,20 @@ fn choose(note: Note, round_price: Ratio, covered_shares: Ratio, takes_cap: Bool
   Choice { takes_cap, prefers_cap, price, shares: amount.over(price) }
 }
 
+// Everyone's part of the company when each note takes the term that it prefers, even if the parts
+// come to more than the whole.
+pub fn promises(terms: Terms, pre_money_cents: Integer) -> Outcome {
+  var cap_bits = 0
+  for at, note in suppose(terms, exactly(pre_money_cents), whole(1), 0).notes {
+    if note.prefers_cap { cap_bits += 1 << at }
+  }
+
+  suppose(terms, exactly(pre_money_cents), whole(1), cap_bits)
+}
+
 // Returns none if no combination of choices leaves room for the existing holders.
 pub fn solve(terms: Terms, pre_money_cents: Integer) -> Outcome? {
-  pre_money = Ratio { top: pre_money_cents, bottom: Integer.from_int(1) }
+  pre_money = exactly(pre_money_cents)
   var existing = whole(0)
   for holder in terms.holders { existing = existing.plus(whole(holder.shares)) }
 
