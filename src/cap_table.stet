@@ -18,12 +18,26 @@ pub data CapTable {
   total: Integer,
 }
 
+pub spec fn CapTable.is_sound(self) -> Bool {
+  @price.numerator.value() > 0
+    and (every note in @notes {
+      note.price.numerator.value() > 0 and note.shares.value() >= 0
+    })
+    and @investor.value() >= 0
+    and @pool.value() >= 0
+    and @total.value() > 0
+}
+
 pub data ConvertedNote { note: Note, term: Term, price: Fraction, shares: Integer }
 
 // The promises leave nothing for the existing holders.
 pub data Overpromised { split: Split }
 
 pub fn settle(terms: Terms) -> CapTable {
+  // Any terms are either solved or refused. The big-number library multiplies by recursion.
+  claim terminates
+  claim never panics except ["deep recursion"]
+
   // Terms are refused just when their exact solution leaves nothing over.
   claim if fails Overpromised { split } {
     keeps_promises(split, terms, terms.pre_money.units) and split.left_over() <= 0
@@ -90,6 +104,9 @@ pub fn settle(terms: Terms) -> CapTable {
       < result.split.whole.value() * terms.holders.sum(holder => holder.shares)
   }
 
+  // No share is free, and nobody ends up owing shares.
+  claim if succeeds { result.is_sound() and terms.pool_percent < 100 }
+
   claim if succeeds { result.holders == terms.holders }
   claim if succeeds {
     result.total.value()
@@ -103,8 +120,11 @@ pub fn settle(terms: Terms) -> CapTable {
   split = ownership.divide(terms, pre_money)
   if split.is_overpromised() { fail Overpromised { split } }
 
+  proof ownership.parts_are_not_negative(terms, pre_money.value(), split)
+  prove terms.pool_percent < 100
   left_over = split.whole.sub(split.promised())
   existing = fraction.total(terms.holders, holder => Integer.from_int(holder.shares))
+  prove existing.value() > 0 by { holders_have_shares(terms.holders) }
   post_money = pre_money.add_int(terms.investor.amount.units)
   price = Fraction(post_money.mul(left_over), split.whole.mul(existing))
 
@@ -114,6 +134,9 @@ pub fn settle(terms: Terms) -> CapTable {
 
   investor = shares_bought(terms.investor.amount, price)
   issued = existing.add(fraction.total(notes, note => note.shares)).add(investor)
+  proof shares_are_not_negative(notes)
+  prove investor.value() >= 0
+  prove issued.value() > 0
   pool = pool_shares(issued, terms.pool_percent)
   settled = CapTable {
     split,
@@ -190,6 +213,7 @@ fn convert(note: Note, covered: Integer, round_price: Fraction) -> ConvertedNote
   claim is_best_conversion(result, note, covered.value(), round_price)
   claim is_most_affordable(result.shares.value(), note.amount, result.price)
   claim not result.price.exceeds(round_price)
+  claim result.price.numerator.value() > 0 and result.shares.value() >= 0
   claim is_priced_by_term(result, covered.value(), round_price)
 
   markup = conversion.best_markup(note, covered)
@@ -261,6 +285,7 @@ spec fn is_smallest_pool(pool: Int, total: Int, size: PoolSize) -> Bool {
 fn pool_shares(issued: Integer, size: PoolSize) -> Integer {
   require size < 100
   claim is_smallest_pool(result.value(), issued.value() + result.value(), size)
+  claim if issued.value() >= 0 { result.value() >= 0 }
 
   issued.mul_int(size.units).div_rounded(Integer.from_int(hundred_percent - size.units), :ceiling)
     else panic("the pool is less than 100%")

@@ -10,7 +10,11 @@ const percent_places = 4
 
 pub fn shares(count: Integer) -> Text { count.decimal().with_commas() }
 
-pub fn dollars(cents: Integer) -> Text { "${with_point(cents, 2).trim_suffix(".00")}" }
+pub fn dollars(cents: Integer) -> Text {
+  proved require cents.value() >= 0
+
+  "${with_point(cents, 2).trim_suffix(".00")}"
+}
 
 pub fn amount(money: Amount) -> Text { dollars(Integer.from_int(money.units)) }
 
@@ -32,6 +36,8 @@ pub fn exact_price(cents: Fraction) -> Text {
 }
 
 pub fn percent(part: Integer, whole: Integer) -> Text {
+  proved require part.value() >= 0, whole.value() > 0
+
   "{with_point(shifted(Fraction(part.mul_int(100), whole), percent_places), percent_places)}%"
 }
 
@@ -41,12 +47,14 @@ fn in_dollars(cents: Fraction) -> Fraction {
 
 // Moves the decimal point to the right, and rounds to the nearest whole number.
 fn shifted(value: Fraction, places: Size) -> Integer {
+  claim if value.numerator.value() >= 0 { result.value() >= 0 }
+
   value.numerator.mul(Integer.from_int(10).pow(places)).div_rounded(value.denominator, :half_up)
     else panic("a denominator isn't 0")
 }
 
 fn with_point(number: Integer, places: Size) -> Text {
-  require number.sign() >= 0
+  proved require number.value() >= 0
 
   digits = number.decimal().pad_start(places + 1, '0')
   point = digits.size - places

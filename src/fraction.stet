@@ -5,6 +5,8 @@ import big { Integer }
 pub data Fraction { numerator: Integer, denominator: Integer } where denominator.sign() > 0
 
 pub fn Fraction.new(take numerator: Integer, take denominator: Integer) -> Fraction {
+  require denominator.sign() > 0
+
   Fraction { numerator, denominator }
 }
 
@@ -35,8 +37,19 @@ pub fn Fraction.floor(self) -> Integer {
 }
 
 pub fn Fraction.in_lowest_terms(self) -> Fraction {
+  claim result.has_value(@numerator.value(), @denominator.value())
+
   factor = @numerator.magnitude.gcd(@denominator.magnitude).to_integer()
-  Fraction(Fraction(@numerator, factor).floor(), Fraction(@denominator, factor).floor())
+  Fraction(without_factor(@numerator, factor), without_factor(@denominator, factor))
+}
+
+// The library's `gcd` is only tested, so its answer is checked here.
+fn without_factor(number: Integer, factor: Integer) -> Integer {
+  claim factor.value() != 0 and result.value() * factor.value() == number.value()
+
+  division = number.div_rem_floor(factor) else panic("a common factor isn't 0")
+  if not division.remainder.is_zero() { panic("a common factor leaves no remainder") }
+  division.quotient
 }
 
 // Returns the numerator that this fraction has when it's written over a common denominator.

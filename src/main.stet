@@ -1,6 +1,8 @@
 // round [FILE]
 //
 // Reads a funding round's terms from the file, or from standard input, and prints the solution.
+must only panic explicitly
+
 import cli
 import io
 import json
@@ -50,7 +52,10 @@ fn main() -> u8 {
   }
 
   round = terms.parse(source) catch e { return complain(:bad_input, describe_mistake(e, source)) }
-  settled = cap_table.settle(round) catch e { return complain(:refused, report.refusal(e.split)) }
+  settled = cap_table.settle(round) catch e {
+    return complain(:refused, report.refusal(round, e.split))
+  }
+
   io.write_stdout(report.solved(round, settled)) catch e {
     return complain(:lost_output, "the output is incomplete: {e}")
   }

@@ -170,6 +170,21 @@ pub proof fn solution_is_unique(terms: Terms, pre_money: Int, first: Split, seco
   proportional_sums(first.notes, second_whole, second.notes, first_whole)
 }
 
+pub proof fn parts_are_not_negative(terms: Terms, pre_money: Int, split: Split) {
+  require pre_money > 0, keeps_promises(split, terms, pre_money)
+  claim split.investor.value() >= 0 and split.pool.value() >= 0
+  claim every i in 0..split.notes.size { split.notes[i].value() >= 0 } by {
+    note_gets_something(
+      terms.notes[i],
+      split.notes[i].value(),
+      pre_money + terms.investor.amount.units,
+      split,
+    )
+  }
+
+  claim split.notes.sum(slices => slices.value()) >= 0
+}
+
 // A round that works at one valuation works at every higher one.
 pub proof fn higher_valuation_is_solved(
   terms: Terms,
@@ -187,11 +202,7 @@ pub proof fn higher_valuation_is_solved(
   spec high_post = high_valuation + terms.investor.amount.units
 
   // The room for the notes and the holders grows as the investor's part shrinks.
-  prove every i in 0..low.notes.size { low.notes[i].value() >= 0 } by {
-    note_gets_something(terms.notes[i], low.notes[i].value(), low_post, low)
-  }
-
-  prove low.notes.sum(slices => slices.value()) >= 0
+  parts_are_not_negative(terms, low_valuation, low)
   room_grows(terms, low_post, low, high_post, high)
 
   // No note takes a larger part of that room, so together they still don't fill it.

@@ -20,7 +20,9 @@ data Holding { name: Str, kind: Kind, shares: Integer }
 
 // What the report needs of the table, all of which `settle` claims.
 pub spec fn is_table_for(terms: Terms, settled: CapTable) -> Bool {
-  settled.holders == terms.holders
+  settled.is_sound()
+    and terms.pool_percent < 100
+    and settled.holders == terms.holders
     and settled.notes.size == terms.notes.size
     and (every i, note in terms.notes {
       covered = conversion.exact_covered_value(terms, note, terms.pre_money.units)
@@ -42,7 +44,11 @@ pub fn solved(terms: Terms, settled: CapTable) -> Text {
   sections.join("\n")
 }
 
-pub fn refusal(split: Split) -> Text {
+pub fn refusal(terms: Terms, split: Split) -> Text {
+  proved require ownership.keeps_promises(split, terms, terms.pre_money.units)
+  proved require split.left_over() <= 0
+
+  proof ownership.parts_are_not_negative(terms, terms.pre_money.units, split)
   promised = figures.percent(split.promised(), split.whole)
   investor = figures.percent(split.investor, split.whole)
   notes = figures.percent(fraction.total(split.notes, slices => slices), split.whole)
@@ -52,6 +58,8 @@ pub fn refusal(split: Split) -> Text {
 }
 
 fn summary(terms: Terms, settled: CapTable) -> Text {
+  proved require is_table_for(terms, settled)
+
   post_money = Integer.from_int(terms.pre_money.units).add_int(terms.investor.amount.units)
   rows: List<List<Text>> = [
     [
@@ -83,6 +91,7 @@ fn holdings(terms: Terms, settled: CapTable) -> List<Holding> {
   claim result[investor_row].shows(terms.investor.name, :investor, settled.investor.value())
   claim result[investor_row + 1].shows("Employee pool", :pool, settled.pool.value())
 
+  claim every row in result { row.shares.value() >= 0 }
   claim result.sum(row => row.shares.value()) == settled.total.value()
 
   var rows = settled.holders.map(holder => Holding {
@@ -116,6 +125,8 @@ fn holdings_table(terms: Terms, settled: CapTable) -> Text {
 }
 
 fn cells(name: Str, kind: Str, shares: Integer, total: Integer) -> List<Text> {
+  proved require shares.value() >= 0, total.value() > 0
+
   [name, kind, figures.shares(shares), figures.percent(shares, total)]
 }
 

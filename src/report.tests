@@ -155,7 +155,7 @@ fn expect_true_report(terms: Terms) -> List<Integer> {
   solution = model.solve(terms, cents(terms.pre_money))
   settled = cap_table.settle(terms) catch e {
     expect solution is none
-    expect_refusal(refusal(e.split), terms)
+    expect_refusal(refusal(terms, e.split), terms)
     return []
   }
 

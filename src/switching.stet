@@ -16,6 +16,8 @@ pub data Switch {
 // Returns a switch for each note, or none for a note that has no cap.
 pub fn find(terms: Terms) -> List<Switch?> {
   require terms.pool_percent < 100
+  claim terminates
+  claim never panics except ["deep recursion"]
   claim result.size == terms.notes.size
   claim every i in 0..terms.notes.size {
     is_last_on_discount(terms, terms.notes[i], result[i]?.valuation)

@@ -248,3 +248,12 @@ proof fn rounded_sum(notes: [ConvertedNote], exact: [Integer], existing: Int, le
 
   if notes.size > 0 { rounded_sum(notes[1..], exact[1..], existing, left_over) }
 }
+
+proof fn holders_have_shares(holders: [Holder]) {
+  claim holders.sum(holder => holder.shares) >= holders.size
+}
+
+proof fn shares_are_not_negative(notes: [ConvertedNote]) {
+  require every note in notes { note.shares.value() >= 0 }
+  claim notes.sum(note => note.shares.value()) >= 0
+}
