@@ -46,6 +46,21 @@ fn describe_mistake(mistake: json.Error, source: [u8]) -> Text {
 }
 
 fn main() -> u8 {
+  // The only report that's written is that of the terms that were read, as they were settled.
+  claim before io.write_stdout(written) {
+    any report.solved(given, answer) returned text {
+      written == text.bytes
+        and terms.parse returned given
+        and cap_table.settle(given) returned answer
+    }
+  }
+
+  // A script can tell from the exit code whether the round was refused, or its report was written.
+  claim if cap_table.settle failed _ { result == 1 and io.write_stdout never called }
+  claim if cap_table.settle returned _ {
+    result == if io.write_stdout returned _ { 0 } else { 3 }
+  }
+
   options = cli.read<Options>("round") catch e { return cli.report(e) }
   source = io.reader_or_stdin(options.file?.path()).read_all() catch e {
     return complain(:bad_input, "{e}")

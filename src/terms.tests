@@ -42,5 +42,6 @@ test "a mistake is reported with its place" {
   expect complaint(": 20,", ": 100,")
     == `"notes[0].discount_percent": must be at least 0 and less than 100`
   expect complaint("5000", "0") == `"notes[0].cap": must be more than 0`
+  expect complaint("5000", `5000, "cap": 6000`) == `"notes[0].cap": appears twice`
   expect complaint("cap", "cpa") == `"notes[0]": line 4: cpa isn't allowed here. Did you mean cap?`
 }

@@ -28,3 +28,14 @@ check 0 '15,000,000  100.0000%' < terms.json
 check 1 'promise 101.0000% of the company' too_much.json
 check 2 'no such file or folder' missing.json
 check 0 usage --help
+check 2 '--bogus' --bogus
+
+# A report that couldn't be written mustn't look like a success.
+if [ -w /dev/full ]; then
+  code=0
+  "$PROGRAM" terms.json > /dev/full 2> out || code=$?
+  if [ "$code" != 3 ] || ! grep -qF 'the output is incomplete' out; then
+    echo "a full disk: expected exit code 3, but got $code: $(cat out)"
+    exit 1
+  fi
+fi
