@@ -25,3 +25,24 @@ tr -d , < out | awk '
     printf "%d holders kept their shares, %d notes, sum %.0f, total %.0f\n", kept, notes, sum, total
     exit !(kept == 100000 && notes == 2000 && sum == total)
   }'
+
+# Each note's price, shares, term and switch follow from its own terms. The printed prices have six
+# digits, and awk's numbers about fifteen, so those comparisons allow for that much rounding.
+tr -d ',$' < out | awk '
+  function off(a, b) { return a > b ? a - b : b - a }
+  /^Price per share/ { round_price = $4 }
+  $2 == "note" { shares[$1] = $3 }
+  / to (cap|discount) / {
+    i = substr($1, 2)
+    cap = 499979 * i + 0.37
+    paid = 0.8 - i / 1000000
+    on_cap = cap / paid < 900000000
+    price = round_price * (on_cap ? cap / 900000000 : paid)
+    exact = (1000 + i) / price
+    if ($2 == 1000 + i && $5 == (on_cap ? "cap" : "discount") && $7 == (on_cap ? "discount" : "cap") &&
+        off($3, price) <= price / 100000 &&
+        off(shares[$1] + 0.5, exact) <= 0.5 + exact / 100000 &&
+        off($9 + 0.005, cap / paid) <= 0.00501) right++
+    else print "wrong: " $0
+  }
+  END { exit right != 2000 }'
