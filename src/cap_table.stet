@@ -227,7 +227,6 @@ fn convert(note: Note, covered: Integer, round_price: Fraction) -> ConvertedNote
   price = round_price.divided_by(markup)
   term = conversion.better_term(note, covered)
   shares = shares_bought(note.amount, price)
-  prove shares.value() == shares_on(term, note, covered.value(), round_price)
   proof larger_markup_buys_more(note, covered.value(), round_price)
   ConvertedNote { note, term, price, shares }
 }

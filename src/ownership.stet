@@ -221,8 +221,6 @@ pub proof fn higher_valuation_is_solved(
   }
 
   sums_keep_order(high.notes, low.room(), low.notes, high.room())
-  scaling_keeps_order(low.notes.sum(slices => slices.value()), low.room(), high.room())
-  scaling_keeps_order(high.notes.sum(slices => slices.value()), high.room(), low.room())
 }
 
 // The term that a note takes in the first split is open to it in the second too.

@@ -60,8 +60,6 @@ pub proof fn round_switches_there(terms: Terms, pre_money: Amount) {
         spec covered = conversion.exact_covered_value(terms, terms.notes[i], pre_money.units)
         prove is_last_on_discount(terms, terms.notes[i], switches[i]?.valuation)
         prove covered == conversion.exact_covered_value(moved, terms.notes[i], pre_money.units)
-        prove (settled.notes[i].term is :cap(_))
-          == conversion.is_cap_better(terms.notes[i], covered)
       }
     }
   }
@@ -80,7 +78,6 @@ pub proof fn refusal_is_foretold(terms: Terms, switch: Switch, pre_money: Amount
 
   prove switch.is_refused == is_refused_up_to(terms, switch.valuation.value())
   refusal_covers_lower(terms, pre_money.units, switch.valuation.value())
-  refusal_covers_lower(terms, switch.valuation.value(), pre_money.units)
   if cap_table.settle(moved) returns settled {
     refusal_reaches_down(terms, pre_money.units, settled.split)
   }

@@ -73,10 +73,12 @@ proof fn price_follows_split(
 
   claim pays_lower_price(converted, price, split, existing)
 
-  spec (cents, shares) = (price.numerator.value(), price.denominator.value())
   spec cap_shares = split.covered_by(note) * existing
   prove split.covered_by(note) * post_money * hundred_percent == covered * split.whole.value()
-  prove cap_shares * cents * hundred_percent == covered * split.left_over() * shares
+
+  // At the round's price, the shares that the cap covers are worth `covered`.
+  prove cap_shares * price.numerator.value() * hundred_percent
+    == covered * split.left_over() * price.denominator.value()
 
   if note.cap is some(cap) {
     cap_prices_agree(
@@ -162,16 +164,8 @@ proof fn shares_follow_split(
     if converted.term is :cap(cap) {
       prove slices * cap.units == amount * covered
       prove converted.price.has_value(cap.units * left_over, covered * existing)
-      fraction.has_equal_value(
-        converted.price,
-        cap.units * left_over,
-        covered * existing,
-        amount * left_over,
-        slices * existing,
-      )
     } else {
       prove slices * post_money * paid == amount * whole * hundred_percent
-      prove converted.price.has_value(cents * paid, shares * hundred_percent)
       prove cents * paid * (slices * existing) == amount * left_over * (shares * hundred_percent)
       fraction.has_equal_value(
         converted.price,
@@ -228,13 +222,13 @@ proof fn total_follows_split(terms: Terms, settled: CapTable) {
     left_over,
   )
   rounded_sum(notes, split.notes, existing, left_over)
+
+  // The shares outside the pool are no more than the split gives.
   prove issued * left_over <= (whole - split.pool.value()) * existing
 
   spec outside_pool = hundred_percent - terms.pool_percent.units
-  prove (total - 1) * outside_pool < issued * hundred_percent
   mul_monotonic((total - 1) * outside_pool + 1, issued * hundred_percent, left_over)
   prove (whole - split.pool.value()) * existing * hundred_percent == whole * existing * outside_pool
-  scaling_keeps_order((total - 1) * left_over, whole * existing, outside_pool)
 }
 
 proof fn rounded_sum(notes: [ConvertedNote], exact: [Integer], existing: Int, left_over: Int) {

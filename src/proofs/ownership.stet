@@ -29,8 +29,6 @@ proof fn room_grows(terms: Terms, low_post: Int, low: Split, high_post: Int, hig
     high_post - low_post,
     investment * low_whole * high_whole,
   )
-  prove low.room() * high_whole <= high.room() * low_whole
-  mul_monotonic(low.room() * high_whole, high.room() * low_whole, terms.pool_percent.units)
 }
 
 // Whichever term a note takes at the higher valuation was open to it at the lower one too.
@@ -55,7 +53,6 @@ proof fn note_takes_less_room(
 
   spec amount = note.amount.units
   if note.cap is some(cap) and in_high * cap.units == amount * high.covered_by(note) {
-    prove high.covered_by(note) * low.room() <= low.covered_by(note) * high.room()
     cheaper_buys_more(
       amount,
       in_low,
@@ -68,7 +65,6 @@ proof fn note_takes_less_room(
       high.room(),
     )
   } else {
-    mul_monotonic(low_post, high_post, note.part_paid())
     cheaper_buys_more(
       amount * hundred_percent,
       in_low,
@@ -83,7 +79,7 @@ proof fn note_takes_less_room(
   }
 }
 
-// On either term, a note pays `cost` for every `base` slices.
+// Either term gives a note `amount * base / cost` slices.
 proof fn cheaper_buys_more(
   amount: Int,
   in_low: Int,
@@ -100,11 +96,7 @@ proof fn cheaper_buys_more(
   require high_base * low_room <= low_base * high_room
   claim in_high * low_room <= in_low * high_room
 
-  multiply_both_sides(in_high * high_cost, amount * high_base, low_room)
   mul_monotonic(high_base * low_room, low_base * high_room, amount)
-  mul_monotonic(amount * low_base, in_low * low_cost, high_room)
-  mul_monotonic(low_cost, high_cost, in_low * high_room)
-  scaling_keeps_order(in_high * low_room, in_low * high_room, high_cost)
 }
 
 proof fn sums_keep_order(
