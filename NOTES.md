@@ -14,6 +14,8 @@
 5. Terms that promise the whole company or more are refused, and all other terms are solved.
 6. Rounding never costs a note or the investor a whole share, and never leaves the pool short.
 7. A note really does switch terms at the valuation that's printed for it.
+8. A switch is marked "round refused there" just when the round would be refused at that valuation.
+9. Each printed row shows its own holder's figures, and the printed shares sum to the printed total.
 
 ## Other rules
 - When a note's discount and cap tie, it's said to convert on the discount. With no discount, that term is the round's own price.

@@ -55,17 +55,28 @@ They're JSON, from a file or standard input. This is examples/seed.json:
 It exits with 1 if the terms promise the whole company or more, 2 if they can't be read, and 3 if the output can't be written.
 
 ## What's proved
-For any terms, whenever the solver gives an answer:
+For any terms that were read:
+- The solver finishes without a crash, and either solves them or refuses them. So does the search for the switches. That supposes enough memory, and enough stack for the big-number library.
 - The price comes from an exact solution, in which the investor, the pool and every note get what they were promised at once. No solution gives another price.
 - Terms are refused just when that solution leaves nothing for the existing holders.
-- Each note converts on one of its own terms, and its other term wouldn't give it more shares at the final price. It never pays a higher price than the investor.
-- Existing holders keep exactly their shares, and all holdings sum to the total.
-- The notes and the investor get every whole share that their money pays for, and no more. The pool is the fewest shares that reach its percentage of the total.
-- A note takes its discount at every valuation up to its switch, and its cap at every one above it.
+- Each note converts on one of its own terms, and its other term wouldn't give it more shares at the final price. It's on its cap just when that price is strictly lower than its discount's, even if the whole shares tie.
+- A note's price is exactly that of the term that it's on, and never higher than the investor's.
+- Existing holders keep exactly their shares, no holding is negative, and all holdings sum to the total.
+- The notes and the investor get their part of the exact solution, rounded down, which is every whole share that their money pays for. The pool is the fewest shares that reach its percentage of the total. The total is less than one share above the exact one, if it's above it at all.
+- Solve the round at any other valuation, and a note is on its discount up to its switch, and on its cap above it. Only a note with no cap has no switch.
+- A round that works at one valuation works at every higher one. If a switch is marked as refused, the round is refused there and below. If it isn't, the round is solved there and above.
+
+Of the report, these are proved before its numbers are turned into text:
+- Each holder, each note, the investor and the pool have one row, in order, with their own name and shares. Those rows sum to the total.
+- The switch that's described for a note is that note's own, and the round's valuation is on the side of it that the note's term says.
+- The report that's written is the one made from the terms that were read, and from their solution. The command exits with 0 if it was written and 3 if it couldn't be. Refused terms exit with 1, and no report is written.
+
+The proofs rely on the claims of Stet's big-number library. Outside the solver, this program's own indexes and preconditions are proved too, but crashes in the libraries that it calls aren't ruled out.
+
+## What's checked on every run
+The library's greatest common divisor isn't proved. So when the exact price is reduced, the program checks that it divides both parts, and would stop before it printed a fraction of another value. That the fraction is in lowest terms is only tested.
 
 ## What's only tested
-- Reading the terms, and writing the report with its rounded figures and its reduced fraction.
-- The remark "round refused there", on a switch at a valuation too low for the round to work.
-- That the program finishes without a crash, on extreme amounts and on a round of 100,000 holders and 2,000 notes.
-
-The tests also compare the solver with a slow model that tries every combination of the notes' choices.
+- Reading the terms, and exit code 2.
+- The report's text: which figure goes in which column, how prices and percentages are rounded, the words for a term and a switch, and a refusal's breakdown. The tests read generated reports back, and compare every figure with a slow model that tries every combination of the notes' choices. They do so again at a printed switch, and a cent above it. The model's rounds have up to five notes.
+- That the whole command finishes without a crash on damaged input, and on a round of 100,000 holders and 2,000 notes. Every holder's shares and every note's row are checked in that round.
