@@ -45,3 +45,7 @@ test "a mistake is reported with its place" {
   expect complaint("5000", `5000, "cap": 6000`) == `"notes[0].cap": appears twice`
   expect complaint("cap", "cpa") == `"notes[0]": line 4: cpa isn't allowed here. Did you mean cap?`
 }
+
+test "a name that's only a text direction mark is blank" {
+  expect complaint("Ada", `\u200e`) == `"holders[0].name": can't be blank`
+}
