@@ -23,4 +23,5 @@
 - A switch is a pre-money valuation, in whole cents, with the investment and all other terms unchanged.
 - A price is shown with at least six places and six significant digits, and a percentage with four places. Shares come from the exact price, not the one that's shown rounded.
 - Names may repeat. Each entry gets its own row, in the order given.
+- A name needs at least one character that can be seen. Otherwise it's refused as blank.
 - A field that isn't known is an error, so that a misspelled term can't be skipped.

@@ -1,5 +1,3 @@
-import unicode
-
 const sample = """
   \{"pre_money": 8000000, "pool_percent": 12.5,
    "investor": \{"name": "Fund", "amount": 2000000},
