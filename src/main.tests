@@ -77,6 +77,13 @@ test "input that can't be read exits with 2" with scenarios {
   })
 }
 
+test "a byte-order mark isn't counted as a column" with scenarios {
+  with_tool(() => {
+    expect run_command("", input: "\u{feff}\{x}")
+      == bad_input("line 1, column 2: the terms aren't valid JSON")
+  })
+}
+
 test "the terms shown by --help can be solved" with scenarios {
   with_tool(() => {
     help = run_command("--help").stdout
