@@ -84,6 +84,21 @@ test "a byte-order mark isn't counted as a column" with scenarios {
   })
 }
 
+test "a syntax error is placed where an editor shows it" (blank_lines: u8?, letters: u8)
+    with scenarios {
+  mark = each("", "\u{feff}")
+  lines_above = Int(blank_lines else 0)
+  above = each("\n", "\r\n").repeat(lines_above)
+  word = each("a", "é", "€").repeat(letters)
+
+  // A bracket and two quotes come before the dollar sign too.
+  place = "line {lines_above + 1}, column {Int(letters) + 4}"
+  with_tool(() => {
+    expect run_command("", input: "{mark}{above}[\"{word}\"$]")
+      == bad_input("{place}: the terms aren't valid JSON")
+  })
+}
+
 test "the terms shown by --help can be solved" with scenarios {
   with_tool(() => {
     help = run_command("--help").stdout
