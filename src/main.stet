@@ -35,10 +35,14 @@ fn complain(problem: Problem, message: Str) -> u8 {
   io.report(problem.exit_code, "round: {system.unquoted_line(message)}")
 }
 
+// Some editors begin a file with this, but don't count it as a column.
+const byte_order_mark = "\u{feff}"
+
 // People write the terms by hand, so a syntax error is given by its line and not by its byte.
 fn describe_mistake(mistake: json.Error, source: [u8]) -> Text {
   if mistake.cause is :not_json and mistake.offset is some(offset) and source.utf8() is some(text) {
-    place = scan.position(text, offset)
+    preceding = text.first_bytes(offset).trim_prefix(byte_order_mark)
+    place = scan.position(preceding, preceding.size)
     return "line {place.line}, column {place.column}: the terms aren't valid JSON"
   }
 
