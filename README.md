@@ -69,7 +69,11 @@ For any terms that were read:
 Of the report, these are proved before its numbers are turned into text:
 - Each holder, each note, the investor and the pool have one row, in order, with their own name and shares. Those rows sum to the total.
 - The switch that's described for a note is that note's own, and the round's valuation is on the side of it that the note's term says.
-- The report that's written is the one made from the terms that were read, and from their solution. The command exits with 0 if it was written and 3 if it couldn't be. Refused terms exit with 1, and no report is written.
+
+Of the command:
+- Its input is parsed just as it was read, and any terms that parse go to the solver unchanged.
+- The report is made from those terms and their solution. Apart from the help, it's all that goes to standard output, and it's never written twice.
+- It exits with 0 if the report was written, and 3 if it couldn't be. Refused terms exit with 1, and no report is written. Input that can't be read or parsed exits with 2.
 
 The proofs rely on the claims of Stet's big-number library. Outside the solver, this program's own indexes and preconditions are proved too, but crashes in the libraries that it calls aren't ruled out.
 
@@ -77,6 +81,6 @@ The proofs rely on the claims of Stet's big-number library. Outside the solver, 
 The library's greatest common divisor isn't proved. So when the exact price is reduced, the program checks that it divides both parts, and would stop before it printed a fraction of another value. That the fraction is in lowest terms is only tested.
 
 ## What's only tested
-- Reading the terms, and exit code 2.
+- Opening the right file, and turning its JSON into terms or a complaint. So is exit code 2 for a wrong option or a file that won't open.
 - The report's text: which figure goes in which column, how prices and percentages are rounded, the words for a term and a switch, and a refusal's breakdown. The tests read generated reports back, and compare every figure with a slow model that tries every combination of the notes' choices. They do so again at a printed switch, and a cent above it. The model's rounds have up to five notes.
 - That the whole command finishes without a crash on damaged input, and on a round of 100,000 holders and 2,000 notes. Every holder's shares and every note's row are checked in that round.

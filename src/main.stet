@@ -50,6 +50,12 @@ fn describe_mistake(mistake: json.Error, source: [u8]) -> Text {
 }
 
 fn main() -> u8 {
+  // The input is parsed just as it was read, and any terms that parse are settled, unchanged.
+  claim before terms.parse(bytes) { io.Reader.read_all returned bytes }
+  claim before cap_table.settle(given) { terms.parse returned given }
+  claim after io.Reader.read_all(_, _) returned _ { terms.parse called }
+  claim after terms.parse(_) returned _ { cap_table.settle called }
+
   // The only report that's written is that of the terms that were read, as they were settled.
   claim before io.write_stdout(written) {
     any report.solved(given, answer) returned text {
@@ -59,7 +65,13 @@ fn main() -> u8 {
     }
   }
 
-  // A script can tell from the exit code whether the round was refused, or its report was written.
+  // Nothing else goes to standard output, apart from the help.
+  claim io.write_stdout.calls.size <= 1
+  claim never uses Stdout except [io.write_stdout, cli.read, cli.report]
+
+  // A script can tell from the exit code whether the terms were unreadable, the round was refused,
+  // or its report was written.
+  claim if io.Reader.read_all failed _ or terms.parse failed _ { result == 2 }
   claim if cap_table.settle failed _ { result == 1 and io.write_stdout never called }
   claim if cap_table.settle returned _ {
     result == if io.write_stdout returned _ { 0 } else { 3 }
