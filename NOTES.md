@@ -5,6 +5,9 @@
 - **Who is diluted by the notes and the pool?** Here only the existing holders are. The pre-money valuation includes both, so the investor owns investment / (pre-money + investment).
 - **What if the terms promise exactly the whole company?** The spec refuses "more than" the whole. Exactly the whole is refused too, since no price then lets the existing holders keep their shares.
 - **Who gets a fraction of a share?** Nobody. Notes and the investor round down, and the pool is the fewest shares that reach its percentage of the final total. The price isn't adjusted afterward.
+- **Should a round with too few shares be refused, or get a warning?** It's solved with neither, so someone can pay and get no shares. If the holders in examples/seed.json have 100 shares in all, Uncle Joe's $50,000 buys none, and the investor gets 19.88% in place of 20%.
+- **Does an older pool count toward `pool_percent`?** It doesn't here, though many term sheets only ask to top the pool up. Add an unused pool of 1,000,000 shares to examples/seed.json, and 15.97% is reserved for employees in place of 10%.
+- **Should `cap_excludes_pool` without a `cap` be an error?** It's accepted, and the note's row says "never (no cap)", though the cap was probably forgotten.
 
 ## Rules that must always hold
 1. The price is exact: at that price the investor, the pool and every note all get what they were promised at once.

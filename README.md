@@ -48,9 +48,11 @@ They're JSON, from a file or standard input. This is examples/seed.json:
 
 - Amounts are dollars, with up to two decimal places. Percentages may have four.
 - `pre_money` values the existing shares, the notes and the new pool together, so neither the notes nor the pool dilutes the investor.
-- `pool_percent` is the new pool's part of the company after the round. List an older pool under `holders`.
+- `pool_percent` is the new pool's part of the company after the round. List an older pool under `holders`. It doesn't count toward that percentage.
 - A note's `amount` is all that converts, so add any interest to it. `discount_percent` and `cap` are each optional, and so is `notes`.
-- A discount comes off the round's price. A cap's price is the cap divided by the existing shares, all the notes' shares and the new pool. **Check this against your notes' wording.** If one leaves the new pool out, as a post-money SAFE does, give it `"cap_excludes_pool": true`.
+- A discount comes off the round's price. If a SAFE gives a "discount rate" of 85%, its `discount_percent` is 15.
+- A cap's price is the cap divided by the existing shares, all the notes' shares and the new pool. **Check this against your notes' wording.** If one leaves the new pool out, as a post-money SAFE does, give it `"cap_excludes_pool": true`.
+- The notes and the investor round down to whole shares. If the company has very few shares, that can leave them well short of their percentage, or with none at all, and there's no warning.
 
 It exits with 1 if the terms promise the whole company or more, 2 if they can't be read, and 3 if the output can't be written.
 
