@@ -107,6 +107,13 @@ pub fn settle(terms: Terms) -> CapTable {
   // No share is free, and nobody ends up owing shares.
   claim if succeeds { result.is_sound() and terms.pool_percent < 100 }
 
+  // No note converts without the cap that its terms speak of.
+  claim if succeeds {
+    every note in terms.notes {
+      if note.cap_excludes_pool { note.cap is not none }
+    }
+  }
+
   claim if succeeds { result.holders == terms.holders }
   claim if succeeds {
     result.total.value()

@@ -1,6 +1,6 @@
 // These tests run the real main on a simulated machine.
 import server/scenarios { CommandResult, run_command }
-import ./samples { dollar_round }
+import ./samples { dollar_round, seed_round }
 import ./terms { Holder, Note, Terms }
 
 fn with_tool(scene: fn()) {
@@ -74,6 +74,46 @@ test "input that can't be read exits with 2" with scenarios {
     expect run_command("", input: `{}`) == bad_input(`"pre_money": is needed`)
     expect run_command("", input: "\{\n\"pre_money\": $8}")
       == bad_input("line 2, column 14: the terms aren't valid JSON")
+  })
+}
+
+test "a forgotten cap is bad input, even in terms that would be refused" with scenarios {
+  source = json.encode(Terms { ..seed_round, pool_percent: each(10, 80) })
+  (place, cap) = each(("notes[0]", `"cap":5000000.00,`), ("notes[1]", `"cap":14000000.00,`))
+  no_cap = each("", `"cap":null,`)
+  input = source.replace(cap + `"cap_excludes_pool":false`, no_cap + `"cap_excludes_pool":true`)
+  with_tool(() => {
+    expect run_command("", input: input) == bad_input("\"{place}\": cap_excludes_pool needs a cap")
+  })
+}
+
+const seed_report = """
+  Price per share       $0.994481 (exactly $6847/6885)
+  Pre-money valuation   $12,000,000
+  Post-money valuation  $15,000,000
+
+  Holder         Kind          Shares  Ownership
+  Ada            existing   5,000,000   33.1494%
+  Ben            existing   4,000,000   26.5195%
+  Angel          note       1,206,659    8.0000%
+  Bridge         note         295,749    1.9608%
+  Uncle Joe      note          55,863    0.3704%
+  Birch Capital  investor   3,016,649   20.0000%
+  Employee pool  new pool   1,508,325   10.0000%
+  Total                    15,083,245  100.0000%
+
+  Note         Amount      Price  Converts on     Switches (pre-money)
+  Angel      $500,000  $0.414367  $5,000,000 cap  to discount at $6,250,000 or less
+  Bridge     $250,000  $0.845309  15% discount    to cap above $16,470,588.23
+  Uncle Joe   $50,000  $0.895033  10% discount    never (no cap)
+
+  """
+
+test "a note with no cap may say that it doesn't leave out the pool" with scenarios {
+  input = json.encode(seed_round)
+  expect input.contains(`"discount_percent":10.0000,"cap_excludes_pool":false`)
+  with_tool(() => {
+    expect run_command("", input: input) == CommandResult { stdout: seed_report }
   })
 }
 

@@ -16,6 +16,19 @@ pub const dollar_round = Terms {
   notes: [angel, Note { name: "Uncle", amount: 400_000, discount_percent: 20, cap: 9_000_000 }],
 }
 
+// The terms in examples/seed.json.
+pub const seed_round = Terms {
+  pre_money: 12_000_000,
+  investor: Investor { name: "Birch Capital", amount: 3_000_000 },
+  pool_percent: 10,
+  holders: [Holder { name: "Ada", shares: 5_000_000 }, Holder { name: "Ben", shares: 4_000_000 }],
+  notes: [
+    Note { name: "Angel", amount: 500_000, discount_percent: 20, cap: 5_000_000 },
+    Note { name: "Bridge", amount: 250_000, discount_percent: 15, cap: 14_000_000 },
+    Note { name: "Uncle Joe", amount: 50_000, discount_percent: 10 },
+  ],
+}
+
 pub fn cents(dollars: Amount) -> Integer { Integer.from_int(dollars.units) }
 
 pub fn over(numerator: Int, denominator: Int) -> Fraction {
@@ -67,7 +80,7 @@ pub fn Sketch.terms(self) -> Terms {
       amount: @amount(1, note.amount),
       discount_percent: @percent(note.discount),
       cap: note.cap.map(cap => @amount(20, cap)),
-      cap_excludes_pool: note.cap_excludes_pool,
+      cap_excludes_pool: note.cap_excludes_pool and note.cap is not none,
     })
   }
 

@@ -42,7 +42,7 @@ pub data Note {
   // A cap values the existing shares, all of the notes' shares and, unless this is set, the new
   // pool.
   cap_excludes_pool: Bool = false,
-}
+} where cap is not none or not cap_excludes_pool, "cap_excludes_pool needs a cap"
 
 // The part of the round's price that's left to pay after the discount, out of `hundred_percent`.
 pub fn Note.part_paid(self) -> Int { hundred_percent - @discount_percent.units }

@@ -28,6 +28,15 @@ test "a note needs neither a discount nor a cap" {
     == [Note { name: "Angel", amount: 100.25, discount_percent: 0, cap: none }]
 }
 
+test "only a note with a cap can leave the pool out of it" {
+  cap = `"cap": 5000`
+  no_cap = each("", `"cap": null, `)
+  expect complaint(cap, no_cap + `"cap_excludes_pool": true`)
+    == `"notes[0]": cap_excludes_pool needs a cap`
+  expect complaint(cap, no_cap + `"cap_excludes_pool": false`) == "accepted"
+  expect complaint(cap, `"cap_excludes_pool": true, ` + cap) == "accepted"
+}
+
 test "a mistake is reported with its place" {
   expect complaint("8000000", "0") == `"pre_money": must be more than 0`
   expect complaint("8000000", "1e30") == `"pre_money": is out of range`
