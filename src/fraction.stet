@@ -36,6 +36,12 @@ pub fn Fraction.floor(self) -> Integer {
   division.quotient
 }
 
+pub fn Fraction.ceiling(self) -> Integer {
+  claim 0 <= result.value() * @denominator.value() - @numerator.value() < @denominator.value()
+
+  @numerator.div_rounded(@denominator, :ceiling) else panic("a denominator isn't 0")
+}
+
 pub fn Fraction.in_lowest_terms(self) -> Fraction {
   claim result.has_value(@numerator.value(), @denominator.value())
 

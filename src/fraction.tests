@@ -6,6 +6,12 @@ test "a fraction rounds down" {
   expect over(-1, 3).floor().to_int() == -1
 }
 
+test "a fraction rounds up" {
+  expect over(7, 3).ceiling().to_int() == 3
+  expect over(6, 3).ceiling().to_int() == 2
+  expect over(-4, 3).ceiling().to_int() == -1
+}
+
 test "a denominator that repeats doesn't make the common one grow" {
   expect common_denominator([]).to_int() == 1
   expect common_denominator([over(1, 4), over(1, 3), over(3, 4), over(1, 6)]).to_int() == 12

@@ -1,7 +1,7 @@
 // Rounds that the tests of several modules share.
 import big { Integer }
 import ./fraction { Fraction }
-import ./terms { Amount, Dollars, Holder, Investor, Note, Percent, Terms }
+import ./terms { Amount, Dollars, Holder, Investor, Note, Percent, ShareCount, Terms }
 
 // Its cap and its discount tie at a valuation of $5,000,000.
 pub const angel = Note { name: "Angel", amount: 500_000, discount_percent: 20, cap: 4_000_000 }
@@ -27,6 +27,13 @@ pub const seed_round = Terms {
     Note { name: "Bridge", amount: 250_000, discount_percent: 15, cap: 14_000_000 },
     Note { name: "Uncle Joe", amount: 50_000, discount_percent: 10 },
   ],
+}
+
+pub fn seed_with_shares(ada: ShareCount, ben: ShareCount) -> Terms {
+  Terms {
+    ..seed_round,
+    holders: [Holder { name: "Ada", shares: ada }, Holder { name: "Ben", shares: ben }],
+  }
 }
 
 pub fn cents(dollars: Amount) -> Integer { Integer.from_int(dollars.units) }
