@@ -1,7 +1,7 @@
 // These tests run the real main on a simulated machine.
 import server/scenarios { CommandResult, run_command }
-import ./samples { dollar_round, seed_round }
-import ./terms { Holder, Note, Terms }
+import ./samples { dollar_round, seed_round, seed_with_shares }
+import ./terms { Amount, Holder, Investor, Note, Terms }
 
 fn with_tool(scene: fn()) {
   scenarios.run(main, autostart: false, files: [("terms.json", json.encode(dollar_round))], scene)
@@ -51,6 +51,116 @@ test "each kind of note is described in its own words" with scenarios {
       Safe   $500,000   $0.500000  $3,500,000 cap before pool  to round price at $4,111,111.11 or less
       """
   })
+}
+
+fn expect_solved(round: Terms, stdout: Str) {
+  with_tool(() => {
+    expect run_command("", input: json.encode(round)) == CommandResult { stdout }
+  })
+}
+
+test "a round with 100 shares is solved, and says what each buyer lost" with scenarios {
+  expected = """
+    Price per share       $89,503.267974 (exactly $13694000/153)
+    Pre-money valuation   $12,000,000
+    Post-money valuation  $15,000,000
+
+    Holder         Kind      Shares  Ownership
+    Ada            existing      60   36.1446%
+    Ben            existing      40   24.0964%
+    Angel          note          13    7.8313%
+    Bridge         note           3    1.8072%
+    Uncle Joe      note           0    0.0000%
+    Birch Capital  investor      33   19.8795%
+    Employee pool  new pool      17   10.2410%
+    Total                       166  100.0000%
+
+    Note         Amount           Price  Converts on     Switches (pre-money)
+    Angel      $500,000  $37,293.028322  $5,000,000 cap  to discount at $6,250,000 or less
+    Bridge     $250,000  $76,077.777778  15% discount    to cap above $16,470,588.23
+    Uncle Joe   $50,000  $80,552.941176  10% discount    never (no cap)
+
+    Warning: Angel loses $15,190.64 of $500,000 to rounding.
+    Warning: Bridge loses $21,766.67 of $250,000 to rounding.
+    Warning: Uncle Joe loses $50,000 of $50,000 to rounding.
+    Warning: Birch Capital loses $46,392.16 of $3,000,000 to rounding.
+    Split the existing shares before the round to make these losses smaller.
+
+    """
+  expect_solved(seed_with_shares(60, 40), expected)
+}
+
+test "buyers who lose little are left out of the warnings" with scenarios {
+  expected = """
+    Price per share       $8,950.326797 (exactly $1369400/153)
+    Pre-money valuation   $12,000,000
+    Post-money valuation  $15,000,000
+
+    Holder         Kind      Shares  Ownership
+    Ada            existing     600   35.8209%
+    Ben            existing     400   23.8806%
+    Angel          note         134    8.0000%
+    Bridge         note          32    1.9104%
+    Uncle Joe      note           6    0.3582%
+    Birch Capital  investor     335   20.0000%
+    Employee pool  new pool     168   10.0299%
+    Total                     1,675  100.0000%
+
+    Note         Amount          Price  Converts on     Switches (pre-money)
+    Angel      $500,000  $3,729.302832  $5,000,000 cap  to discount at $6,250,000 or less
+    Bridge     $250,000  $7,607.777778  15% discount    to cap above $16,470,588.23
+    Uncle Joe   $50,000  $8,055.294118  10% discount    never (no cap)
+
+    Warning: Bridge loses $6,551.12 of $250,000 to rounding.
+    Warning: Uncle Joe loses $1,668.24 of $50,000 to rounding.
+    Split the existing shares before the round to make these losses smaller.
+
+    """
+  expect_solved(seed_with_shares(600, 400), expected)
+}
+
+fn round_at_9900_a_share(amount: Amount) -> Terms {
+  Terms {
+    pre_money: 990_000,
+    investor: Investor { name: "Birch Capital", amount },
+    pool_percent: 0,
+    holders: [Holder { name: "Ada", shares: 100 }],
+  }
+}
+
+test "a loss of exactly 1% gets no warning" with scenarios {
+  expected = """
+    Price per share       $9,900.000000 (exactly $9900)
+    Pre-money valuation   $990,000
+    Post-money valuation  $1,000,000
+
+    Holder         Kind      Shares  Ownership
+    Ada            existing     100   99.0099%
+    Birch Capital  investor       1    0.9901%
+    Employee pool  new pool       0    0.0000%
+    Total                       101  100.0000%
+
+    """
+  expect_solved(round_at_9900_a_share(10_000), expected)
+}
+
+test "a loss of a cent more gets a warning" with scenarios {
+  expected = """
+    Price per share       $9,900.000000 (exactly $9900)
+    Pre-money valuation   $990,000
+    Post-money valuation  $1,000,000.01
+
+    Holder         Kind      Shares  Ownership
+    Ada            existing     100   99.0099%
+    Birch Capital  investor       1    0.9901%
+    Employee pool  new pool       0    0.0000%
+    Total                       101  100.0000%
+
+    Warning: Birch Capital loses $100.01 of $10,000.01 to rounding.
+    Split the existing shares before the round to make these losses smaller.
+
+    """
+  expect_solved(round_at_9900_a_share(10_000.01), expected)
 }
 
 test "a refusal says who was promised what" with scenarios {
@@ -110,11 +220,8 @@ const seed_report = """
   """
 
 test "a note with no cap may say that it doesn't leave out the pool" with scenarios {
-  input = json.encode(seed_round)
-  expect input.contains(`"discount_percent":10.0000,"cap_excludes_pool":false`)
-  with_tool(() => {
-    expect run_command("", input: input) == CommandResult { stdout: seed_report }
-  })
+  expect json.encode(seed_round).contains(`"discount_percent":10.0000,"cap_excludes_pool":false`)
+  expect_solved(seed_round, seed_report)
 }
 
 test "a byte-order mark isn't counted as a column" with scenarios {
@@ -152,6 +259,22 @@ test "a name can't add a line to the report" with scenarios {
   with_tool(() => {
     forged = run_command("", input: json.encode(dollar_round).replace("Angel", `A\nTotal`))
     expect forged.stdout.lines().size == dollar_report.lines().size
+  })
+}
+
+test "a warning shows a name as the tables do" with scenarios {
+  (name, shown) = each(
+    ("Joe\nTotal", "Joe\u{fffd}Total"),
+    ("\u{1b}[8mJoe", "\u{fffd}[8mJoe"),
+    ("Joe\u{202e}", "Joe\u{fffd}"),
+    ("J\u{200e}oe", "Joe"),
+    ("山田  \"Joé\"", "山田  \"Joé\""),
+  )
+  input = json.encode(seed_with_shares(60, 40)).replace(`"Uncle Joe"`, json.quote(name))
+  with_tool(() => {
+    stdout = run_command("", input: input).stdout
+    expect stdout.count("\n{shown}  ") == 2
+    expect stdout.contains("\nWarning: {shown} loses $50,000 of $50,000 to rounding.\n")
   })
 }
 

@@ -31,6 +31,14 @@ pub fn Ratio.over(self, other: Ratio) -> Ratio {
 pub fn Ratio.is_positive(self) -> Bool { @top.sign() * @bottom.sign() > 0 }
 
 pub fn Ratio.floor(self) -> Integer { @top.div_rounded(@bottom, :floor) else panic("divided by 0") }
+pub fn Ratio.ceiling(self) -> Integer { @times(whole(-1)).floor().mul_int(-1) }
+
+// The money that's left once it has bought all the whole shares that it can, if that's more than 1%
+// of it.
+pub fn large_loss(cents: Ratio, price: Ratio) -> Ratio? {
+  loss = cents.minus(exactly(cents.over(price).floor()).times(price))
+  if loss.minus(cents.over(whole(100))).is_positive() { loss } else { none }
+}
 
 // What everyone is owed, supposing that the company ends up with some total of shares.
 pub data Outcome { price: Ratio, investor: Ratio, pool: Ratio, notes: List<Choice> }

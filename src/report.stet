@@ -6,6 +6,7 @@ import ./conversion { Term }
 import ./figures
 import ./fraction
 import ./ownership { Split }
+import ./rounding { Buyer }
 import ./switching { Switch }
 import ./terms { Note, Terms }
 
@@ -41,6 +42,9 @@ pub fn solved(terms: Terms, settled: CapTable) -> Text {
 
   var sections: List<Text> = [summary(terms, settled), holdings_table(terms, settled)]
   if not terms.notes.is_empty() { sections.push(conversions(terms, settled)) }
+
+  warned_of = rounding.buyers_to_warn_of(terms, settled)
+  if not warned_of.is_empty() { sections.push(warnings(warned_of)) }
   sections.join("\n")
 }
 
@@ -170,4 +174,16 @@ fn describe_switch(terms: Terms, converted: ConvertedNote, found: Switch?) -> Te
   other_term = if converted.note.discount_percent == 0 { "round price" } else { "discount" }
   warning = if switch.is_refused { " (round refused there)" } else { "" }
   "to {other_term} at {valuation} or less{warning}"
+}
+
+fn warnings(buyers: [Buyer]) -> Text {
+  // As a table of one column, they show a name's control characters just as the other tables do.
+  rows: List<List<Text>> = buyers.map(buyer => [describe_loss(buyer)])
+  unicode.format_table(rows, [])
+    + "Split the existing shares before the round to make these losses smaller.\n"
+}
+
+fn describe_loss(buyer: Buyer) -> Text {
+  loss = figures.dollars(buyer.loss_rounded_up())
+  "Warning: {buyer.name} loses {loss} of {figures.amount(buyer.amount)} to rounding."
 }

@@ -2,7 +2,7 @@
 // the model.
 import ./model { Choice, Outcome, Ratio, exactly, whole }
 import ./samples { Sketch, cents, dollar_round }
-import ./terms { Dollars, Holder, Investor }
+import ./terms { Amount, Dollars, Holder, Investor }
 
 // The cells of each line. Columns are at least two spaces apart.
 fn read_table(text: Str) -> List<List<Str>> {
@@ -139,6 +139,25 @@ fn expect_switch(text: Str, terms: Terms, at: Size, choice: Choice) -> Integer? 
   valuation
 }
 
+// Returns the rest of the report, above any warnings and their blank line.
+fn expect_warnings(text: Str, terms: Terms, exact: Outcome) -> Str {
+  var buyers = List<(Str, Amount, Ratio)>()
+  for at, note in terms.notes { buyers.push((note.name, note.amount, exact.notes[at].price)) }
+  buyers.push((terms.investor.name, terms.investor.amount, exact.price))
+
+  var lines = ""
+  for (name, amount, price) in buyers {
+    loss = model.large_loss(whole(amount.units), price) else continue
+    shown = figures.dollars(loss.ceiling())
+    lines.add("Warning: {name} loses {shown} of {figures.amount(amount)} to rounding.\n")
+  }
+
+  if lines.is_empty() { return text }
+  ending = "\n{lines}Split the existing shares before the round to make these losses smaller.\n"
+  expect text.ends_with("\n{ending}")
+  text.trim_suffix(ending)
+}
+
 fn expect_refusal(text: Str, terms: Terms) {
   parts = model.promises(terms, cents(terms.pre_money))
   var notes = whole(0)
@@ -161,7 +180,8 @@ fn expect_true_report(terms: Terms) -> List<Integer> {
 
   exact = solution else panic("the model refuses these terms")
   text = solved(terms, settled)
-  tables = text.split_text("\n\n").map(section => read_table(section))
+  tables =
+    expect_warnings(text, terms, exact).split_text("\n\n").map(section => read_table(section))
   expect tables.size == if terms.notes.is_empty() { 2 } else { 3 }
   expect_summary(tables[0], terms, exact.price)
   expect_holdings(tables[1], terms, exact)
@@ -193,6 +213,10 @@ test "so is every figure for extreme terms" (terms: Terms) {
     notes: terms.notes.first_items(samples.max_model_notes)
       .map(note => Note { ..note, name: "Angel" }),
   })
+}
+
+test "so is every warning when there are few shares" (sketch: Sketch, shares: u8) {
+  _ = expect_true_report(Sketch { ..sketch, shares, other_holders: [] }.terms())
 }
 
 test "the report is still true at a printed switch, and a cent above it" (

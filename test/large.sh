@@ -46,3 +46,18 @@ tr -d ',$' < out | awk '
     else print "wrong: " $0
   }
   END { exit right != 2000 }'
+
+# That round has too many shares for a warning. With only one, no buyer can afford a share, so each
+# is said to lose its whole amount.
+if grep '^Warning' out; then exit 1; fi
+grep -v '^,{"name": "h' terms.json | "$PROGRAM" > out
+
+tr -d ',$' < out | awk '
+  /^Warning/ {
+    i = ++warnings
+    name = i <= 2000 ? "n" i : "Fund"
+    amount = i <= 2000 ? 1000 + i : "123456789.01"
+    if ($0 == "Warning: " name " loses " amount " of " amount " to rounding.") right++
+    else print "wrong: " $0
+  }
+  END { exit !(warnings == 2001 && right == 2001) }'
