@@ -107,7 +107,8 @@ pub fn settle(terms: Terms) -> CapTable {
   // No share is free, and nobody ends up owing shares.
   claim if succeeds { result.is_sound() and terms.pool_percent < 100 }
 
-  // No note converts without the cap that its terms speak of.
+  // No note converts without the cap that its terms speak of. This follows from Note's `where`,
+  // and is claimed so that the rule can't be dropped from there unnoticed.
   claim if succeeds {
     every note in terms.notes {
       if note.cap_excludes_pool { note.cap is not none }

@@ -40,6 +40,10 @@ pub spec fn is_table_for(terms: Terms, settled: CapTable) -> Bool {
 pub fn solved(terms: Terms, settled: CapTable) -> Text {
   proved require is_table_for(terms, settled)
 
+  claim if not rounding.buyers_to_warn_of(terms, settled).is_empty() {
+    result.ends_with(warnings(rounding.buyers_to_warn_of(terms, settled)))
+  }
+
   var sections: List<Text> = [summary(terms, settled), holdings_table(terms, settled)]
   if not terms.notes.is_empty() { sections.push(conversions(terms, settled)) }
 
@@ -177,6 +181,8 @@ fn describe_switch(terms: Terms, converted: ConvertedNote, found: Switch?) -> Te
 }
 
 fn warnings(buyers: [Buyer]) -> Text {
+  proved require buyers.size > 0, every buyer in buyers { buyer.loses_over_one_percent() }
+
   // As a table of one column, they show a name's control characters just as the other tables do.
   rows: List<List<Text>> = buyers.map(buyer => [describe_loss(buyer)])
   unicode.format_table(rows, [])
@@ -184,6 +190,8 @@ fn warnings(buyers: [Buyer]) -> Text {
 }
 
 fn describe_loss(buyer: Buyer) -> Text {
+  proved require buyer.loses_over_one_percent()
+
   loss = figures.dollars(buyer.loss_rounded_up())
   "Warning: {buyer.name} loses {loss} of {figures.amount(buyer.amount)} to rounding."
 }

@@ -29,8 +29,10 @@ pub fn Buyer.loss_rounded_up(self) -> Integer {
   @loss().ceiling()
 }
 
+pub spec fn Buyer.loses_over_one_percent(self) -> Bool { @gets_less_than(99 * @amount.units, 100) }
+
 fn Buyer.needs_warning(self) -> Bool {
-  claim result == @gets_less_than(99 * @amount.units, 100)
+  claim result == @loses_over_one_percent()
 
   tolerated = Integer.from_int(@amount.units).mul_int(tolerated_loss_percent)
   @loss().exceeds(Fraction(tolerated, Integer.from_int(100)))
@@ -70,9 +72,7 @@ fn buyers(terms: Terms, settled: CapTable) -> List<Buyer> {
 }
 
 pub fn buyers_to_warn_of(terms: Terms, settled: CapTable) -> List<Buyer> {
-  // They're just the buyers whose shares cost less than 99% of their money, in order.
-  claim result
-    == buyers(terms, settled).filter(buyer => buyer.gets_less_than(99 * buyer.amount.units, 100))
+  claim result == buyers(terms, settled).filter(buyer => buyer.loses_over_one_percent())
 
   // Nobody pays for no shares without a warning.
   claim every converted in settled.notes {
