@@ -7,8 +7,9 @@ import ./terms { Amount, Terms }
 // A buyer can lose this much of its amount without a warning.
 const tolerated_loss_percent = 1
 
-// A note or the investor, with its own exact price in cents.
-pub data Buyer { name: Str, amount: Amount, price: Fraction, shares: Integer }
+// A note or the investor, with its own exact price in cents. That's borrowed, since it's very long
+// when there are many different caps.
+pub data Buyer { name: Str, amount: Amount, price: read Fraction, shares: Integer }
 
 // The cents that bought nothing.
 fn Buyer.loss(self) -> Fraction {
