@@ -48,13 +48,22 @@ They're JSON, from a file or standard input. This is examples/seed.json:
 
 - Amounts are dollars, with up to two decimal places. Percentages may have four.
 - `pre_money` values the existing shares, the notes and the new pool together, so neither the notes nor the pool dilutes the investor.
-- `pool_percent` is the new pool's part of the company after the round. List an older pool under `holders`. It doesn't count toward that percentage.
+- `pool_percent` is the new pool's part of the company after the round. List an older pool under `holders`. Nothing that's listed there counts toward that percentage.
 - A note's `amount` is all that converts, so add any interest to it. `discount_percent` and `cap` are each optional, and so is `notes`.
 - A discount comes off the round's price. If a SAFE gives a "discount rate" of 85%, its `discount_percent` is 15.
-- A cap's price is the cap divided by the existing shares, all the notes' shares and the new pool. **Check this against your notes' wording.** If one leaves the new pool out, as a post-money SAFE does, give it `"cap_excludes_pool": true`.
-- The notes and the investor round down to whole shares. If the company has very few shares, that can leave them well short of their percentage, or with none at all, and there's no warning.
+- A cap's price is the cap divided by the existing shares, all the notes' shares and the new pool. **Check this against your notes' wording.** If one leaves the new pool out, as a post-money SAFE does, give it `"cap_excludes_pool": true`. That's bad input on a note with no `cap`.
+- The notes and the investor round down to whole shares. If the company has very few shares, that can leave them well short of their percentage, or with none at all.
 
 It exits with 1 if the terms promise the whole company or more, 2 if they can't be read, and 3 if the output can't be written.
+
+## Warnings
+A buyer is a note or the investor. Its loss is its amount, less its whole shares times its own exact price. If that's more than 1% of its amount, the report ends by saying so, with the loss rounded up to a cent. The round is still solved, and the exit code is 0. Give Ada 600 shares and Ben 400 in the terms above, and the last lines are:
+
+```
+Warning: Bridge loses $6,551.12 of $250,000 to rounding.
+Warning: Uncle Joe loses $1,668.24 of $50,000 to rounding.
+Split the existing shares before the round to make these losses smaller.
+```
 
 ## What's proved
 For any terms that were read:
@@ -71,18 +80,23 @@ For any terms that were read:
 Of the report, these are proved before its numbers are turned into text:
 - Each holder, each note, the investor and the pool have one row, in order, with their own name and shares. Those rows sum to the total.
 - The switch that's described for a note is that note's own, and the round's valuation is on the side of it that the note's term says.
+- The buyers to warn of are just those who lose more than 1% of their money, in the order of the holdings. That includes every buyer who gets no shares. If there are any, the report ends with their warnings.
+- A buyer's loss is rounded up to the fewest whole cents that would make it up.
 
 Of the command:
 - Its input is parsed just as it was read, and any terms that parse go to the solver unchanged.
 - The report is made from those terms and their solution. Apart from the help, it's all that goes to standard output, and it's never written twice.
-- It exits with 0 if the report was written, and 3 if it couldn't be. Refused terms exit with 1, and no report is written. Input that can't be read or parsed exits with 2.
+- It exits with 0 if the report was written, with warnings or without, and 3 if it couldn't be. Refused terms exit with 1, and no report is written. Input that can't be read or parsed exits with 2.
 
 The proofs rely on the claims of Stet's big-number library. Outside the solver, this program's own indexes and preconditions are proved too, but crashes in the libraries that it calls aren't ruled out.
 
 ## What's checked on every run
 The library's greatest common divisor isn't proved. So when the exact price is reduced, the program checks that it divides both parts, and would stop before it printed a fraction of another value. That the fraction is in lowest terms is only tested.
 
+Each note is checked as it's read, so one with `cap_excludes_pool` set and no `cap` can't reach the solver.
+
 ## What's only tested
 - Opening the right file, and turning its JSON into terms or a complaint. So is exit code 2 for a wrong option or a file that won't open.
-- The report's text: which figure goes in which column, how prices and percentages are rounded, the words for a term and a switch, and a refusal's breakdown. The tests read generated reports back, and compare every figure with a slow model that tries every combination of the notes' choices. They do so again at a printed switch, and a cent above it. The model's rounds have up to five notes.
-- That the whole command finishes without a crash on damaged input, and on a round of 100,000 holders and 2,000 notes. Every holder's shares and every note's row are checked in that round.
+- The report's text: which figure goes in which column, how prices and percentages are rounded, the words for a term, a switch and a warning, and a refusal's breakdown. The tests read generated reports back, and compare every figure with a slow model that tries every combination of the notes' choices. They do so again at a printed switch, and a cent above it. The model's rounds have up to five notes.
+- That each buyer to warn of gets one line, that its name is shown as in the tables, and that the text above the warnings is unchanged.
+- That the whole command finishes without a crash on damaged input, and on a round of 100,000 holders and 2,000 notes. Every holder's shares and every note's row are checked in that round, and so is every warning when it's given just one existing share.
