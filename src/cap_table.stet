@@ -57,8 +57,7 @@ pub fn settle(terms: Terms) -> CapTable {
 
   claim if succeeds {
     result.notes.size == terms.notes.size and every i in 0..terms.notes.size {
-      covered = conversion.exact_covered_value(terms, terms.notes[i], terms.pre_money.units)
-      is_best_conversion(result.notes[i], terms.notes[i], covered, result.price)
+      is_best_conversion(result.notes[i], terms.notes[i], terms, result.split, result.price)
     }
   }
 
@@ -136,8 +135,15 @@ pub fn settle(terms: Terms) -> CapTable {
   post_money = pre_money.add_int(terms.investor.amount.units)
   price = Fraction(post_money.mul(left_over), split.whole.mul(existing))
 
-  notes =
-    terms.notes.map(note => convert(note, conversion.covered_value(terms, note, pre_money), price))
+  notes = List.filled_by(terms.notes.size, at => {
+    note = terms.notes[at]
+
+    // The note's price is the one at which its money buys just its slices.
+    note_price = Fraction(left_over.mul_int(note.amount.units), split.notes[at].mul(existing))
+    shares = shares_bought(note.amount, note_price)
+    ConvertedNote { note, term: split.term_of(note, post_money), price: note_price, shares }
+  })
+
   proof notes_follow_split(terms, split, existing.value(), price, notes)
 
   investor = shares_bought(terms.investor.amount, price)
@@ -161,13 +167,14 @@ pub fn settle(terms: Terms) -> CapTable {
 }
 
 // The whole shares that a note would get on one term. The discount comes off the round's price,
-// and the cap is divided by the `covered / price` shares that it covers.
-spec fn shares_on(term: Term, note: Note, covered: Int, price: Fraction) -> Int {
-  (cents, shares) = (price.numerator.value(), price.denominator.value())
+// and the cap is divided by the exact shares that it covers in the split.
+spec fn shares_on(term: Term, note: Note, terms: Terms, split: Split, price: Fraction) -> Int {
+  existing = terms.holders.sum(holder => holder.shares)
   match term {
-    :discount => note.amount.units * shares * hundred_percent
-      / (cents * (hundred_percent - note.discount_percent.units))
-    :cap(cap) => note.amount.units * shares * covered / (cents * cap.units * hundred_percent)
+    :discount => note.amount.units * price.denominator.value() * hundred_percent
+      / (price.numerator.value() * (hundred_percent - note.discount_percent.units))
+    :cap(cap) =>
+      note.amount.units * split.covered_by(note) * existing / (cap.units * split.left_over())
   }
 }
 
@@ -175,18 +182,21 @@ spec fn shares_on(term: Term, note: Note, covered: Int, price: Fraction) -> Int 
 spec fn is_best_conversion(
   converted: ConvertedNote,
   note: Note,
-  covered: Int,
+  terms: Terms,
+  split: Split,
   price: Fraction,
 ) -> Bool {
   shares = converted.shares.value()
+  post_money = terms.pre_money.units + terms.investor.amount.units
 
   price.numerator.value() > 0
+    and split.left_over() > 0
     and converted.note == note
     and (if converted.term is :cap(cap) { note.cap == cap })
-    and (converted.term is :cap(_)) == conversion.is_cap_better(note, covered)
-    and shares == shares_on(converted.term, note, covered, price)
-    and shares >= shares_on(:discount, note, covered, price)
-    and (if note.cap is some(cap) { shares >= shares_on(:cap(cap), note, covered, price) })
+    and (converted.term is :cap(_)) == split.favors_cap(note, post_money)
+    and shares == shares_on(converted.term, note, terms, split, price)
+    and shares >= shares_on(:discount, note, terms, split, price)
+    and (if note.cap is some(cap) { shares >= shares_on(:cap(cap), note, terms, split, price) })
 }
 
 // The note pays the price of the term that it's said to convert on, which is its cap just when that
@@ -213,52 +223,6 @@ spec fn pays_lower_price(
     converted.term == :cap(cap) and converted.price.has_value(cap_cents, cap_shares)
   } else {
     pays_discount
-  }
-}
-
-fn convert(note: Note, covered: Integer, round_price: Fraction) -> ConvertedNote {
-  require round_price.numerator.sign() > 0
-  claim is_best_conversion(result, note, covered.value(), round_price)
-  claim is_most_affordable(result.shares.value(), note.amount, result.price)
-  claim not result.price.exceeds(round_price)
-  claim result.price.numerator.value() > 0 and result.shares.value() >= 0
-  claim is_priced_by_term(result, covered.value(), round_price)
-
-  markup = conversion.best_markup(note, covered)
-
-  // A markup is at least 1, so dividing by it can't raise the price.
-  proof mul_monotonic(
-    markup.denominator.value(),
-    markup.numerator.value(),
-    round_price.numerator.value() * round_price.denominator.value(),
-  )
-  price = round_price.divided_by(markup)
-  term = conversion.better_term(note, covered)
-  shares = shares_bought(note.amount, price)
-  proof larger_markup_buys_more(note, covered.value(), round_price)
-  ConvertedNote { note, term, price, shares }
-}
-
-proof fn larger_markup_buys_more(note: Note, covered: Int, price: Fraction) {
-  require price.numerator.value() > 0
-  claim if note.cap is some(cap) {
-    lead = shares_on(:cap(cap), note, covered, price) - shares_on(:discount, note, covered, price)
-    if covered * note.part_paid() > hundred_percent * hundred_percent * cap.units {
-      lead >= 0
-    } else {
-      lead <= 0
-    }
-  }
-
-  if note.cap is some(cap) and covered > 0 {
-    spec cents = price.numerator.value()
-    spec money = note.amount.units * price.denominator.value()
-    fraction.rounding_keeps_order(
-      money * hundred_percent,
-      cents * note.part_paid(),
-      money * covered,
-      cents * cap.units * hundred_percent,
-    )
   }
 }
 

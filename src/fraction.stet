@@ -10,15 +10,15 @@ pub fn Fraction.new(take numerator: Integer, take denominator: Integer) -> Fract
   Fraction { numerator, denominator }
 }
 
+pub fn whole(number: Integer) -> Fraction { Fraction(number, Integer.from_int(1)) }
+
 // Whether this fraction equals `top / bottom`.
 pub spec fn Fraction.has_value(self, top: Int, bottom: Int) -> Bool {
   @numerator.value() * bottom == top * @denominator.value()
 }
 
-pub fn Fraction.divided_by(self, divisor: Fraction) -> Fraction {
-  require divisor.numerator.sign() > 0
-
-  Fraction(@numerator.mul(divisor.denominator), @denominator.mul(divisor.numerator))
+pub fn Fraction.taken_from(self, number: Integer) -> Fraction {
+  Fraction(number.mul(@denominator).sub(@numerator), @denominator)
 }
 
 pub fn Fraction.exceeds(self, other: Fraction) -> Bool {

@@ -1,6 +1,6 @@
 // The exact solution of a round: what part of the company each party owns, with nothing rounded.
 import big { Integer }
-import ./conversion
+import ./conversion { Term }
 import ./fraction { Fraction }
 import ./terms { Note, Terms, hundred_percent }
 
@@ -51,6 +51,26 @@ pub spec fn Split.covered_by(self, note: Note) -> Int {
   covered_slices(note, @whole.value(), @investor.value(), @pool.value())
 }
 
+fn Split.covered(self, note: Note) -> Integer {
+  claim result.value() == @covered_by(note)
+
+  with_pool = @whole.sub(@investor)
+  if note.cap_excludes_pool { with_pool.sub(@pool) } else { with_pool }
+}
+
+// Whether the note's cap gives it a strictly lower price than its discount does.
+pub spec fn Split.favors_cap(self, note: Note, post_money: Int) -> Bool {
+  conversion.is_cap_better(note, @covered_by(note) * post_money, @whole.value())
+}
+
+pub fn Split.term_of(self, note: Note, post_money: Integer) -> Term {
+  require @whole.sign() > 0
+  claim (result is :cap(_)) == @favors_cap(note, post_money.value())
+  claim if result is :cap(cap) { note.cap == cap }
+
+  conversion.better_term(note, Fraction(@covered(note).mul(post_money), @whole))
+}
+
 // A note gets at least what its money buys on each of its terms, and exactly that on one of them.
 // The cap's price is the cap divided by the number of slices that it covers.
 pub spec fn gets_better_term(
@@ -74,65 +94,44 @@ pub fn divide(terms: Terms, pre_money: Integer) -> Split {
   require pre_money.sign() > 0
   claim keeps_promises(result, terms, pre_money.value())
 
-  markups = terms.notes.map(
-    note => conversion.best_markup(note, conversion.covered_value(terms, note, pre_money))
-  )
-  common = fraction.common_denominator(markups)
-  slices_per_cent = common.mul_int(hundred_percent)
   post_money = pre_money.add_int(terms.investor.amount.units)
+  new_pool =
+    Fraction(post_money.mul_int(terms.pool_percent.units), Integer.from_int(hundred_percent))
+  chosen = terms.notes.map(
+    note => conversion.better_term(note, conversion.covered_value(note, pre_money, new_pool))
+  )
+  stakes = List.filled_by(chosen.size, at => conversion.stake(terms.notes[at], chosen[at]))
+  common = fraction.common_denominator(stakes)
+  slices_per_cent = common.mul(new_pool.denominator)
 
-  whole = slices_per_cent.mul(post_money)
-  investor = slices_per_cent.mul_int(terms.investor.amount.units)
-  pool = common.mul(post_money).mul_int(terms.pool_percent.units)
-
-  var notes = List<Integer>()
-  for at, note in terms.notes {
-    invariant notes.size == at
-    invariant every i in 0..at {
-      covered = covered_slices(terms.notes[i], whole.value(), investor.value(), pool.value())
-      gets_better_term(terms.notes[i], notes[i].value(), post_money.value(), whole.value(), covered)
-    }
-
-    markup = markups[at].numerator_over(common)
-    spec covered = conversion.exact_covered_value(terms, note, pre_money.value())
-    proof conversion.rescaling_keeps_markup(
-      note,
-      covered,
-      markups[at],
-      markup.value(),
-      common.value(),
-    )
-    proof larger_markup_is_better_term(
-      note,
-      markup.value(),
-      common.value(),
-      covered,
-      post_money.value(),
-    )
-    prove covered_slices(note, whole.value(), investor.value(), pool.value())
-      == common.value() * covered
-    notes.push(markup.mul_int(hundred_percent).mul_int(note.amount.units))
+  var split = Split {
+    whole: slices_per_cent.mul(post_money),
+    investor: slices_per_cent.mul_int(terms.investor.amount.units),
+    pool: common.mul(new_pool.numerator),
+    notes: [],
   }
 
-  Split { whole, investor, pool, notes }
-}
+  for at, note in terms.notes {
+    invariant split.notes.size == at
+    invariant every i in 0..at {
+      gets_better_term(
+        terms.notes[i],
+        split.notes[i].value(),
+        post_money.value(),
+        split.whole.value(),
+        split.covered_by(terms.notes[i]),
+      )
+    }
 
-proof fn larger_markup_is_better_term(
-  note: Note,
-  markup: Int,
-  common: Int,
-  covered: Int,
-  post_money: Int,
-) {
-  require post_money > 0
-  require conversion.is_larger_markup(note, covered, markup, common)
-  claim gets_better_term(
-    note,
-    markup * hundred_percent * note.amount.units,
-    post_money,
-    common * hundred_percent * post_money,
-    common * covered,
-  )
+    slices = match chosen[at] {
+      :discount => stakes[at].numerator_over(slices_per_cent)
+      :cap(_) => stakes[at].numerator_over(split.covered(note))
+    }
+
+    split.notes.push(slices)
+  }
+
+  split
 }
 
 // The terms have just one solution: any two splits that keep the promises leave the same part of

@@ -23,12 +23,13 @@ data Holding { name: Str, kind: Kind, shares: Integer }
 pub spec fn is_table_for(terms: Terms, settled: CapTable) -> Bool {
   settled.is_sound()
     and terms.pool_percent < 100
+    and ownership.keeps_promises(settled.split, terms, terms.pre_money.units)
     and settled.holders == terms.holders
     and settled.notes.size == terms.notes.size
     and (every i, note in terms.notes {
-      covered = conversion.exact_covered_value(terms, note, terms.pre_money.units)
+      post_money = terms.pre_money.units + terms.investor.amount.units
       settled.notes[i].note == note
-        and (settled.notes[i].term is :cap(_)) == conversion.is_cap_better(note, covered)
+        and (settled.notes[i].term is :cap(_)) == settled.split.favors_cap(note, post_money)
     })
     and settled.total.value()
       == settled.holders.sum(holder => holder.shares)

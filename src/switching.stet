@@ -57,9 +57,8 @@ pub proof fn round_switches_there(terms: Terms, pre_money: Amount) {
       prove every i in 0..terms.notes.size {
         is_on_its_side(settled.notes[i].term, switches[i], pre_money.units)
       } by {
-        spec covered = conversion.exact_covered_value(terms, terms.notes[i], pre_money.units)
         prove is_last_on_discount(terms, terms.notes[i], switches[i]?.valuation)
-        prove covered == conversion.exact_covered_value(moved, terms.notes[i], pre_money.units)
+        prove keeps_promises(settled.split, terms, pre_money.units)
       }
     }
   }
@@ -95,9 +94,28 @@ pub spec fn is_on_its_side(term: Term, found: Switch?, pre_money: Int) -> Bool {
 // `last` is the highest valuation at which the note takes its discount, or none if it has no cap.
 pub spec fn is_last_on_discount(terms: Terms, note: Note, last: Integer?) -> Bool {
   valuation = last else return note.cap is none
-  valuation.value() > 0 and every pre_money: Int {
-    conversion.is_cap_better(note, conversion.exact_covered_value(terms, note, pre_money))
-      == (pre_money > valuation.value())
+  valuation.value() > 0
+    and takes_discount_up_to(terms, note, valuation.value())
+    and takes_cap_above(terms, note, valuation.value())
+}
+
+spec fn takes_discount_up_to(terms: Terms, note: Note, valuation: Int) -> Bool {
+  every pre_money in 1..=valuation {
+    every split: Split {
+      if keeps_promises(split, terms, pre_money) {
+        not split.favors_cap(note, pre_money + terms.investor.amount.units)
+      }
+    }
+  }
+}
+
+spec fn takes_cap_above(terms: Terms, note: Note, valuation: Int) -> Bool {
+  every pre_money: Int {
+    every split: Split {
+      if pre_money > valuation and keeps_promises(split, terms, pre_money) {
+        split.favors_cap(note, pre_money + terms.investor.amount.units)
+      }
+    }
   }
 }
 
@@ -111,18 +129,7 @@ fn last_on_discount(terms: Terms, note: Note) -> Integer? {
   scaled_cap = Integer.from_int(cap.units).mul_int(hundred_percent * hundred_percent)
   offset = Integer.from_int(terms.investor.amount.units).mul_int(excluded * note.part_paid())
   slope = (hundred_percent - excluded) * note.part_paid()
-  last = Fraction(scaled_cap.add(offset), Integer.from_int(slope)).floor()
-  prove every pre_money: Int {
-    covered = conversion.exact_covered_value(terms, note, pre_money)
-    (covered * note.part_paid() > scaled_cap.value()) == (pre_money > last.value())
-  } by {
-    // The discounted value of the covered shares is a straight line in the valuation.
-    prove conversion.exact_covered_value(terms, note, pre_money) * note.part_paid()
-      == pre_money * slope - offset.value()
-    scaling_keeps_order(pre_money, last.value(), slope)
-  }
-
-  last
+  Fraction(scaled_cap.add(offset), Integer.from_int(slope)).floor()
 }
 
 // No valuation up to this one has a solution that leaves anything for the existing holders.
