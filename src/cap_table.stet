@@ -3,7 +3,7 @@ import big { Integer }
 import ./conversion { Term }
 import ./fraction { Fraction }
 import ./ownership { Split, keeps_promises }
-import ./terms { Amount, Holder, Note, PoolSize, Terms, hundred_percent }
+import ./terms { Amount, Holder, Note, Terms, UnusedShares, hundred_percent }
 
 part proofs/cap_table
 
@@ -14,7 +14,8 @@ pub data CapTable {
   holders: List<Holder>,
   notes: List<ConvertedNote>,
   investor: Integer,
-  pool: Integer,
+  unused_pool: UnusedShares,
+  pool: Integer,  // Only the new shares.
   total: Integer,
 }
 
@@ -49,8 +50,7 @@ pub fn settle(terms: Terms) -> CapTable {
 
   // At the price, the existing shares are worth exactly their part of the post-money valuation.
   claim if succeeds {
-    terms.holders.sum(holder => holder.shares) * result.price.numerator.value()
-        * result.split.whole.value()
+    terms.existing() * result.price.numerator.value() * result.split.whole.value()
       == (terms.pre_money.units + terms.investor.amount.units) * result.split.left_over()
         * result.price.denominator.value()
   }
@@ -64,7 +64,7 @@ pub fn settle(terms: Terms) -> CapTable {
   // Whole shares can tie close to a switch, so the exact prices decide which term is reported.
   claim if succeeds {
     every note in result.notes {
-      pays_lower_price(note, result.price, result.split, terms.holders.sum(holder => holder.shares))
+      pays_lower_price(note, result.price, result.split, terms.existing())
     }
   }
 
@@ -78,14 +78,14 @@ pub fn settle(terms: Terms) -> CapTable {
   }
 
   claim if succeeds {
-    is_smallest_pool(result.pool.value(), result.total.value(), terms.pool_percent)
+    is_smallest_pool(result.pool.value(), result.total.value(), terms)
   }
 
   // The notes and the investor get their exact part of the split, rounded down. The slices that are
   // left over stand for the existing shares.
   claim if succeeds {
     split = result.split
-    existing = terms.holders.sum(holder => holder.shares)
+    existing = terms.existing()
     is_rounded_down(result.investor.value(), split.investor.value() * existing, split.left_over())
       and every i in 0..terms.notes.size {
         is_rounded_down(
@@ -100,7 +100,7 @@ pub fn settle(terms: Terms) -> CapTable {
   // by more than that.
   claim if succeeds {
     (result.total.value() - 1) * result.split.left_over()
-      < result.split.whole.value() * terms.holders.sum(holder => holder.shares)
+      < result.split.whole.value() * terms.existing()
   }
 
   // No share is free, and nobody ends up owing shares.
@@ -114,12 +114,16 @@ pub fn settle(terms: Terms) -> CapTable {
     }
   }
 
-  claim if succeeds { result.holders == terms.holders }
+  claim if succeeds {
+    result.holders == terms.holders and result.unused_pool == terms.unused_pool
+  }
+
   claim if succeeds {
     result.total.value()
       == result.holders.sum(holder => holder.shares)
         + result.notes.sum(note => note.shares.value())
         + result.investor.value()
+        + result.unused_pool
         + result.pool.value()
   }
 
@@ -130,8 +134,7 @@ pub fn settle(terms: Terms) -> CapTable {
   proof ownership.parts_are_not_negative(terms, pre_money.value(), split)
   prove terms.pool_percent < 100
   left_over = split.whole.sub(split.promised())
-  existing = fraction.total(terms.holders, holder => Integer.from_int(holder.shares))
-  prove existing.value() > 0 by { holders_have_shares(terms.holders) }
+  existing = terms.holders_shares().add_int(terms.unused_pool)
   post_money = pre_money.add_int(terms.investor.amount.units)
   price = Fraction(post_money.mul(left_over), split.whole.mul(existing))
 
@@ -151,13 +154,14 @@ pub fn settle(terms: Terms) -> CapTable {
   proof shares_are_not_negative(notes)
   prove investor.value() >= 0
   prove issued.value() > 0
-  pool = pool_shares(issued, terms.pool_percent)
+  pool = pool_shares(issued, terms)
   settled = CapTable {
     split,
     price,
     holders: terms.holders,
     notes,
     investor,
+    unused_pool: terms.unused_pool,
     pool,
     total: issued.add(pool),
   }
@@ -169,7 +173,7 @@ pub fn settle(terms: Terms) -> CapTable {
 // The whole shares that a note would get on one term. The discount comes off the round's price,
 // and the cap is divided by the exact shares that it covers in the split.
 spec fn shares_on(term: Term, note: Note, terms: Terms, split: Split, price: Fraction) -> Int {
-  existing = terms.holders.sum(holder => holder.shares)
+  existing = terms.existing()
   match term {
     :discount => note.amount.units * price.denominator.value() * hundred_percent
       / (price.numerator.value() * (hundred_percent - note.discount_percent.units))
@@ -245,19 +249,23 @@ fn shares_bought(amount: Amount, price: Fraction) -> Integer {
   Fraction(price.denominator.mul_int(amount.units), price.numerator).floor()
 }
 
-// The pool reaches its percentage of the total, and wouldn't if it had one share fewer.
-spec fn is_smallest_pool(pool: Int, total: Int, size: PoolSize) -> Bool {
-  pool * hundred_percent >= size.units * total
-    and (pool - 1) * hundred_percent < size.units * (total - 1)
+// With the unused shares, the new pool reaches the percentage of the total. If it has any shares,
+// it wouldn't with one fewer.
+spec fn is_smallest_pool(pool: Int, total: Int, terms: Terms) -> Bool {
+  (reserved, size) = (terms.unused_pool + pool, terms.pool_percent.units)
+  pool >= 0
+    and reserved * hundred_percent >= size * total
+    and (pool == 0 or (reserved - 1) * hundred_percent < size * (total - 1))
 }
 
-// The pool is sized from the others' rounded shares, so that its percentage holds in the final
-// table.
-fn pool_shares(issued: Integer, size: PoolSize) -> Integer {
-  require size < 100
-  claim is_smallest_pool(result.value(), issued.value() + result.value(), size)
-  claim if issued.value() >= 0 { result.value() >= 0 }
+// The new pool is sized from the others' rounded shares, so that the percentage holds in the final
+// table. `issued` includes the unused shares.
+fn pool_shares(issued: Integer, terms: Terms) -> Integer {
+  require terms.pool_percent < 100
+  claim is_smallest_pool(result.value(), issued.value() + result.value(), terms)
 
-  issued.mul_int(size.units).div_rounded(Integer.from_int(hundred_percent - size.units), :ceiling)
-    else panic("the pool is less than 100%")
+  size = terms.pool_percent.units
+  missing = issued.mul_int(size).sub(Integer.from_int(terms.unused_pool).mul_int(hundred_percent))
+  if missing.sign() <= 0 { return Integer.from_int(0) }
+  Fraction(missing, Integer.from_int(hundred_percent - size)).ceiling()
 }

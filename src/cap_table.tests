@@ -2,7 +2,7 @@ import ./model
 import ./samples { Sketch, angel, dollar_round, max_model_notes }
 import ./terms { Investor }
 
-// The shares of each note, and then the investor's, the pool's and the total.
+// The shares of each note, and then the investor's, the new pool's and the total.
 fn counts(terms: Terms) -> Text {
   settled = settle(terms)
   all = settled.notes.map(note => note.shares) + [settled.investor, settled.pool, settled.total]
@@ -49,6 +49,40 @@ test "a pool or a note can be too much by itself" {
   }) fails Overpromised { .. }
 }
 
+test "unused shares are topped up, and a cap that excludes the pool still covers them" {
+  // $500,000 on a $5,000,000 cap is a tenth of 6,260,000 + 400,000 + 740,000 shares.
+  terms = Terms {
+    ..dollar_round,
+    unused_pool: 400_000,
+    holders: [Holder { name: "Ada", shares: 6_260_000 }],
+    notes: [Note { name: "Safe", amount: 500_000, cap: 5_000_000, cap_excludes_pool: true }],
+  }
+
+  expect counts(terms) == "740000 2000000 600000 10000000"
+}
+
+test "no share is added to unused shares that reach the percentage, and none is cut" {
+  terms = Terms { ..dollar_round, notes: [], holders: [Holder { name: "Ada", shares: 700 }] }
+  expect counts(Terms { ..terms, unused_pool: 99 }) == "200 1 1000"
+  expect counts(Terms { ..terms, unused_pool: 100 }) == "200 0 1000"
+  expect counts(Terms { ..terms, unused_pool: 900 }) == "400 0 2000"
+  expect counts(Terms { ..terms, unused_pool: 100, pool_percent: 0 }) == "200 0 1000"
+}
+
+test "a top-up that's needed exactly may not be once the buyers are rounded down" {
+  // At 9%, the exact total is 11.27 shares, of which one share is too little.
+  holders: List<Holder> = [Holder { name: "Ada", shares: 8 }]
+  terms = Terms { ..dollar_round, unused_pool: 1, holders, notes: [] }
+  expect counts(terms) == "2 1 12"
+  expect counts(Terms { ..terms, pool_percent: 9 }) == "2 0 11"
+}
+
+test "unused shares don't decide whether a round is refused" {
+  terms = Terms { ..dollar_round, unused_pool: each(1, 50_000_000, Int.max_value()) }
+  expect settle(Terms { ..terms, pool_percent: each(65, 100, 250) }) fails Overpromised { .. }
+  expect settle(Terms { ..terms, pool_percent: 64.9999 }).unused_pool == terms.unused_pool
+}
+
 test "share counts can outgrow 64 bits" {
   giant = Holder { name: "Ada", shares: Int.max_value() }
   terms = Terms {
@@ -83,6 +117,10 @@ fn expect_model_agrees(terms: Terms) {
 
 test "lifelike and uneven rounds match the model" (sketch: Sketch) {
   expect_model_agrees(sketch.terms())
+}
+
+test "so do rounds with an unused pool" (sketch: Sketch, size: u8) {
+  expect_model_agrees(sketch.terms_with_unused_pool(size))
 }
 
 test "extreme rounds match the model" (terms: Terms) {

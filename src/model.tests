@@ -1,6 +1,6 @@
 // A slow model, written from the spec's words. It tries every combination of the notes' choices,
-// and keeps the one in which no note would rather choose otherwise. It shares no arithmetic with
-// the solver, not even its fractions.
+// with a top-up and without, and keeps the one in which no note would rather choose otherwise and
+// the pool is right. It shares no arithmetic with the solver, not even its fractions.
 import big { Integer }
 import ./terms { Note, Percent, Terms }
 
@@ -33,6 +33,11 @@ pub fn Ratio.is_positive(self) -> Bool { @top.sign() * @bottom.sign() > 0 }
 pub fn Ratio.floor(self) -> Integer { @top.div_rounded(@bottom, :floor) else panic("divided by 0") }
 pub fn Ratio.ceiling(self) -> Integer { @times(whole(-1)).floor().mul_int(-1) }
 
+fn Ratio.reduced(self) -> Ratio {
+  factor = exactly(@top.magnitude.gcd(@bottom.magnitude).to_integer())
+  Ratio { top: exactly(@top).over(factor).floor(), bottom: exactly(@bottom).over(factor).floor() }
+}
+
 // The money that's left once it has bought all the whole shares that it can, if that's more than 1%
 // of it.
 pub fn large_loss(cents: Ratio, price: Ratio) -> Ratio? {
@@ -40,15 +45,20 @@ pub fn large_loss(cents: Ratio, price: Ratio) -> Ratio? {
   if loss.minus(cents.over(whole(100))).is_positive() { loss } else { none }
 }
 
-// What everyone is owed, supposing that the company ends up with some total of shares.
+// What everyone is owed, supposing that the company ends up with some total of shares. `pool` is
+// the new pool.
 pub data Outcome { price: Ratio, investor: Ratio, pool: Ratio, notes: List<Choice> }
 pub data Choice { takes_cap: Bool, prefers_cap: Bool, price: Ratio, shares: Ratio }
 
-fn suppose(terms: Terms, pre_money: Ratio, total: Ratio, cap_bits: Int) -> Outcome {
+fn missing_from_pool(terms: Terms, total: Ratio) -> Ratio {
+  total.times(rate(terms.pool_percent)).minus(whole(terms.unused_pool))
+}
+
+fn suppose(terms: Terms, pre_money: Ratio, total: Ratio, cap_bits: Int, tops_up: Bool) -> Outcome {
   investment = whole(terms.investor.amount.units)
   price = pre_money.plus(investment).over(total)
   investor = investment.over(price)
-  pool = total.times(rate(terms.pool_percent))
+  pool = if tops_up { missing_from_pool(terms, total) } else { whole(0) }
 
   var notes = List<Choice>()
   for at, note in terms.notes {
@@ -69,30 +79,49 @@ fn choose(note: Note, round_price: Ratio, covered_shares: Ratio, takes_cap: Bool
 }
 
 // Everyone's part of the company when each note takes the term that it prefers, even if the parts
-// come to more than the whole.
+// come to more than the whole. Unused shares count for nothing here, as in a refusal.
 pub fn promises(terms: Terms, pre_money_cents: Integer) -> Outcome {
+  (plain, pre_money) = (Terms { ..terms, unused_pool: 0 }, exactly(pre_money_cents))
   var cap_bits = 0
-  for at, note in suppose(terms, exactly(pre_money_cents), whole(1), 0).notes {
+  for at, note in suppose(plain, pre_money, whole(1), 0, true).notes {
     if note.prefers_cap { cap_bits += 1 << at }
   }
 
-  suppose(terms, exactly(pre_money_cents), whole(1), cap_bits)
+  suppose(plain, pre_money, whole(1), cap_bits, true)
 }
 
-// Returns none if no combination of choices leaves room for the existing holders.
+// Returns none if, without the unused shares, no combination of choices leaves room for the
+// existing holders.
 pub fn solve(terms: Terms, pre_money_cents: Integer) -> Outcome? {
   pre_money = exactly(pre_money_cents)
-  var existing = whole(0)
+  without_unused = try search(Terms { ..terms, unused_pool: 0 }, pre_money, true)
+  if terms.unused_pool == 0 { return without_unused }
+  topped_up = search(terms, pre_money, true)
+  topped_up else search(terms, pre_money, false) else panic("the unused shares left no solution")
+}
+
+fn Outcome.new_shares(self) -> Ratio {
+  var shares = @investor.plus(@pool)
+  for note in @notes { shares = shares.plus(note.shares) }
+  shares
+}
+
+fn search(terms: Terms, pre_money: Ratio, tops_up: Bool) -> Outcome? {
+  var existing = whole(terms.unused_pool)
   for holder in terms.holders { existing = existing.plus(whole(holder.shares)) }
 
   for cap_bits in 0..(1 << terms.notes.size) {
-    // With the choices fixed, all that's owed is in proportion to the total.
-    of_one_share = suppose(terms, pre_money, whole(1), cap_bits)
-    var room = whole(1).minus(of_one_share.investor).minus(of_one_share.pool)
-    for note in of_one_share.notes { room = room.minus(note.shares) }
+    // With the choices fixed, the new shares are a straight line in the total.
+    at_one = suppose(terms, pre_money, whole(1), cap_bits, tops_up).new_shares()
+    slope = suppose(terms, pre_money, whole(2), cap_bits, tops_up).new_shares().minus(at_one)
+    room = whole(1).minus(slope)
     if not room.is_positive() { continue }
 
-    outcome = suppose(terms, pre_money, existing.over(room), cap_bits)
+    total = existing.plus(at_one).minus(slope).over(room).reduced()
+    missing = missing_from_pool(terms, total)
+    if (if tops_up { whole(0).minus(missing) } else { missing }).is_positive() { continue }
+
+    outcome = suppose(terms, pre_money, total, cap_bits, tops_up)
     if outcome.notes.all(note => note.takes_cap == note.prefers_cap) { return outcome }
   }
 

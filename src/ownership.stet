@@ -3,14 +3,16 @@ import big { Integer }
 import ./conversion { Term }
 import ./fraction { Fraction }
 import ./terms { Note, Terms, hundred_percent }
+import ./top_up
 
 part proofs/ownership
 
 // The company after the round, cut into `whole` equal slices. There are enough of them that every
-// promise is a whole number of slices.
+// promise is a whole number of slices. `pool` is only the new pool.
 pub data Split { whole: Integer, investor: Integer, pool: Integer, notes: List<Integer> }
 
-// What the promises leave for the existing holders. It's negative if too much was promised.
+// What the promises leave for the holders and the unused pool. It's negative if too much was
+// promised.
 pub spec fn Split.left_over(self) -> Int {
   @whole.value() - @investor.value() - @pool.value() - @notes.sum(slices => slices.value())
 }
@@ -30,12 +32,28 @@ pub fn Split.is_overpromised(self) -> Bool {
 // The circular terms themselves, with a slice standing for a share. A slice's price is
 // `post_money / whole`, and each division has been multiplied out.
 pub spec fn keeps_promises(split: Split, terms: Terms, pre_money: Int) -> Bool {
+  pays_buyers(split, terms, pre_money)
+    and is_topped_up(terms, split.whole.value(), split.pool.value(), split.left_over())
+}
+
+// The new pool is just what's missing, or nothing if the unused shares are already enough.
+pub spec fn is_topped_up(terms: Terms, whole: Int, pool: Int, left_over: Int) -> Bool {
+  min(pool, pool_surplus(terms, whole, pool, left_over)) == 0
+}
+
+// How far the two pools are above their percentage, multiplied out. The unused shares have their
+// part of what's left over, and count for nothing if nothing is.
+pub spec fn pool_surplus(terms: Terms, whole: Int, pool: Int, left_over: Int) -> Int {
+  (pool * terms.existing() + max(left_over, 0) * terms.unused_pool) * hundred_percent
+    - terms.pool_percent.units * whole * terms.existing()
+}
+
+pub spec fn pays_buyers(split: Split, terms: Terms, pre_money: Int) -> Bool {
   post_money = pre_money + terms.investor.amount.units
   whole = split.whole.value()
 
   whole > 0
     and split.investor.value() * post_money == terms.investor.amount.units * whole
-    and split.pool.value() * hundred_percent == terms.pool_percent.units * whole
     and split.notes.size == terms.notes.size
     and every i in 0..terms.notes.size {
       covered = covered_slices(terms.notes[i], whole, split.investor.value(), split.pool.value())
@@ -95,8 +113,7 @@ pub fn divide(terms: Terms, pre_money: Integer) -> Split {
   claim keeps_promises(result, terms, pre_money.value())
 
   post_money = pre_money.add_int(terms.investor.amount.units)
-  new_pool =
-    Fraction(post_money.mul_int(terms.pool_percent.units), Integer.from_int(hundred_percent))
+  new_pool = top_up.value(terms, pre_money)
   chosen = terms.notes.map(
     note => conversion.better_term(note, conversion.covered_value(note, pre_money, new_pool))
   )

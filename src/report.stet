@@ -14,6 +14,7 @@ table Kind | label: Str {
   existing | "existing"
   note     | "note"
   investor | "investor"
+  old_pool | "old pool"
   pool     | "new pool"
 }
 
@@ -25,6 +26,7 @@ pub spec fn is_table_for(terms: Terms, settled: CapTable) -> Bool {
     and terms.pool_percent < 100
     and ownership.keeps_promises(settled.split, terms, terms.pre_money.units)
     and settled.holders == terms.holders
+    and settled.unused_pool == terms.unused_pool
     and settled.notes.size == terms.notes.size
     and (every i, note in terms.notes {
       post_money = terms.pre_money.units + terms.investor.amount.units
@@ -35,6 +37,7 @@ pub spec fn is_table_for(terms: Terms, settled: CapTable) -> Bool {
       == settled.holders.sum(holder => holder.shares)
         + settled.notes.sum(note => note.shares.value())
         + settled.investor.value()
+        + settled.unused_pool
         + settled.pool.value()
 }
 
@@ -91,14 +94,19 @@ fn holdings(terms: Terms, settled: CapTable) -> List<Holding> {
   // Everyone has one row, in the order given, with their own name and shares.
   spec first_note = terms.holders.size
   spec investor_row = first_note + terms.notes.size
-  claim result.size == investor_row + 2
+  spec pool_row = investor_row + if terms.unused_pool > 0 { 2 } else { 1 }
+  claim result.size == pool_row + 1
   claim every i, holder in terms.holders { result[i].shows(holder.name, :existing, holder.shares) }
   claim every i, note in terms.notes {
     result[first_note + i].shows(note.name, :note, settled.notes[i].shares.value())
   }
 
   claim result[investor_row].shows(terms.investor.name, :investor, settled.investor.value())
-  claim result[investor_row + 1].shows("Employee pool", :pool, settled.pool.value())
+  claim if terms.unused_pool > 0 {
+    result[investor_row + 1].shows("Unused pool", :old_pool, terms.unused_pool)
+  }
+
+  claim result[pool_row].shows("Employee pool", :pool, settled.pool.value())
 
   claim every row in result { row.shares.value() >= 0 }
   claim result.sum(row => row.shares.value()) == settled.total.value()
@@ -116,6 +124,11 @@ fn holdings(terms: Terms, settled: CapTable) -> List<Holding> {
   }))
 
   rows.push(Holding { name: terms.investor.name, kind: :investor, shares: settled.investor })
+  if settled.unused_pool > 0 {
+    unused = Integer.from_int(settled.unused_pool)
+    rows.push(Holding { name: "Unused pool", kind: :old_pool, shares: unused })
+  }
+
   rows.push(Holding { name: "Employee pool", kind: :pool, shares: settled.pool })
   rows
 }

@@ -77,17 +77,20 @@ fn expect_holdings(rows: [List<Str>], terms: Terms, exact: Outcome) {
   }
 
   owed.push((terms.investor.name, "investor", exact.investor.floor()))
+  unused = Integer.from_int(terms.unused_pool)
+  if terms.unused_pool > 0 { owed.push(("Unused pool", "old pool", unused)) }
 
   expect rows.size == owed.size + 3
   (pool_row, total_row) = (rows[rows.size - 2], rows[rows.size - 1])
   expect total_row[0] == "Total" and total_row[2] == "100.0000%"
   total = read_shares(total_row[1])
 
-  // The pool reaches its percentage, and wouldn't with one share fewer.
+  // The pools reach their percentage, and wouldn't with one new share fewer.
   pool = read_shares(pool_row[2])
-  percent = terms.pool_percent.units
-  expect pool.mul_int(1_000_000).compare(total.mul_int(percent)) >= 0
-  expect pool.sub_int(1).mul_int(1_000_000).compare(total.sub_int(1).mul_int(percent)) < 0
+  (reserved, percent) = (unused.add(pool), terms.pool_percent.units)
+  expect pool.sign() >= 0 and reserved.mul_int(1_000_000).compare(total.mul_int(percent)) >= 0
+  expect pool.is_zero()
+    or reserved.sub_int(1).mul_int(1_000_000).compare(total.sub_int(1).mul_int(percent)) < 0
   owed.push(("Employee pool", "new pool", pool))
 
   var sum = Integer.from_int(0)

@@ -99,3 +99,16 @@ pub fn Sketch.terms(self) -> Terms {
     notes,
   }
 }
+
+// The unused pool is up to about half of the holders' shares, so that it may or may not be enough.
+// Most caps leave the new pool out, since those notes are the ones that depend on it.
+pub fn Sketch.terms_with_unused_pool(self, size: u8) -> Terms {
+  terms = @terms()
+  var notes = copy terms.notes
+  for at in 0..notes.size {
+    if notes[at].cap is not none and at % 2 == 0 { notes[at].cap_excludes_pool = true }
+  }
+
+  held = terms.holders.sum(holder => holder.shares)
+  Terms { ..terms, notes, unused_pool: held * (Int(size) % 32) / 64 + 1 }
+}

@@ -1,6 +1,8 @@
 // The terms of a funding round, as the founder writes them in a JSON file.
+import big { Integer }
 import json { Json }
 import unicode
+import ./fraction
 
 pub type Dollars = Decimal(2)
 pub type Percent = Decimal(4)
@@ -15,6 +17,7 @@ pub type Discount = Percent where 0 <= it < 100, "must be at least 0 and less th
 pub type PoolSize = Percent where it >= 0, "can't be negative"
 
 pub type ShareCount = Int where it > 0, "must be more than 0"
+pub type UnusedShares = Int where it >= 0, "can't be negative"
 pub type Name = Text where has_visible_char(it), "can't be blank"
 pub type Holders = List<Holder> where it.size > 0, "must list at least one holder"
 
@@ -48,14 +51,29 @@ pub data Note {
 pub fn Note.part_paid(self) -> Int { hundred_percent - @discount_percent.units }
 
 pub data Terms {
-  pre_money: Amount,  // The value of the existing shares, the notes and the pool together.
+  pre_money: Amount,  // The value of the existing shares, the notes and the new pool together.
   investor: Investor,
-  pool_percent: PoolSize,  // The new pool's part of the company after the round.
+  pool_percent: PoolSize,  // The least part of the company that both pools make up afterward.
+  unused_pool: UnusedShares = 0,  // Reserved for employees, and not yet granted or promised.
   holders: Holders,
   notes: List<Note> = [],
 }
 
 Terms is Json
+
+// All the shares that there are before the round.
+pub spec fn Terms.existing(self) -> Int { @holders.sum(holder => holder.shares) + @unused_pool }
+
+pub fn Terms.holders_shares(self) -> Integer {
+  claim result.value() == @holders.sum(holder => holder.shares) and result.value() > 0
+
+  proof holders_have_shares(@holders)
+  fraction.total(@holders, holder => Integer.from_int(holder.shares))
+}
+
+pub proof fn holders_have_shares(holders: [Holder]) {
+  claim holders.sum(holder => holder.shares) >= holders.size
+}
 
 // Reading is strict, because skipping a misspelled "cap" would quietly give the wrong price.
 pub fn parse(source: [u8]) -> Terms { json.decode_strict<Terms>(source) }

@@ -37,6 +37,17 @@ test "only a note with a cap can leave the pool out of it" {
   expect complaint(cap, `"cap_excludes_pool": true, ` + cap) == "accepted"
 }
 
+test "an unused pool is a whole number, from 0 up to what a holder may have" {
+  with_pool = `12.5, "unused_pool": `
+  shares = each(0, 1, Int.max_value())
+  expect parse(sample.replace("12.5", "{with_pool}{shares}")).unused_pool == shares
+  expect parse(sample).unused_pool == 0
+
+  expect complaint("12.5", with_pool + "-1") == `"unused_pool": can't be negative`
+  wrong = each("1.5", "9223372036854775808", `"5"`, "true", "null", "[]")
+  expect complaint("12.5", with_pool + wrong).starts_with(`"unused_pool": `)
+}
+
 test "a mistake is reported with its place" {
   expect complaint("8000000", "0") == `"pre_money": must be more than 0`
   expect complaint("8000000", "1e30") == `"pre_money": is out of range`

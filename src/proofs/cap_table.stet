@@ -15,7 +15,7 @@ spec fn is_solution(terms: Terms, split: Split, existing: Int, price: Fraction) 
 spec fn is_read_from_split(converted: ConvertedNote, terms: Terms, split: Split, at: Int) -> Bool {
   note = converted.note
   post_money = terms.pre_money.units + terms.investor.amount.units
-  existing = terms.holders.sum(holder => holder.shares)
+  existing = terms.existing()
 
   0 <= at < min(terms.notes.size, split.notes.size)
     and note == terms.notes[at]
@@ -58,7 +58,7 @@ proof fn buys_exact_part(shares: Int, amount: Amount, price: Fraction, top: Int,
 proof fn total_follows_split(terms: Terms, settled: CapTable) {
   spec (split, price, notes) = (settled.split, settled.price, settled.notes)
   spec (investor, total) = (settled.investor.value(), settled.total.value())
-  spec existing = terms.holders.sum(holder => holder.shares)
+  spec existing = terms.existing()
   spec issued = existing + notes.sum(note => note.shares.value()) + investor
   spec (whole, left_over) = (split.whole.value(), split.left_over())
 
@@ -70,7 +70,7 @@ proof fn total_follows_split(terms: Terms, settled: CapTable) {
 
   require is_most_affordable(investor, terms.investor.amount, price)
   require total == issued + settled.pool.value()
-  require is_smallest_pool(settled.pool.value(), total, terms.pool_percent)
+  require is_smallest_pool(settled.pool.value(), total, terms)
 
   claim is_rounded_down(investor, split.investor.value() * existing, left_over)
   claim (total - 1) * left_over < whole * existing
@@ -102,10 +102,6 @@ proof fn rounded_sum(notes: [ConvertedNote], exact: [Integer], existing: Int, le
     <= exact.sum(slices => slices.value()) * existing
 
   if notes.size > 0 { rounded_sum(notes[1..], exact[1..], existing, left_over) }
-}
-
-proof fn holders_have_shares(holders: [Holder]) {
-  claim holders.sum(holder => holder.shares) >= holders.size
 }
 
 proof fn shares_are_not_negative(notes: [ConvertedNote]) {
