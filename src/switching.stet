@@ -5,6 +5,7 @@ import ./conversion { Term }
 import ./fraction { Fraction }
 import ./ownership { Split, keeps_promises }
 import ./terms { Amount, Note, Terms, hundred_percent }
+import ./top_up { Solver }
 
 part proofs/switching
 
@@ -29,7 +30,8 @@ pub fn find(terms: Terms) -> List<Switch?> {
     }
   }
 
-  valuations = terms.notes.map(note => last_on_discount(terms, note))
+  solver = Solver.of(terms)
+  valuations = terms.notes.map(note => last_on_discount(terms, note, solver))
   limit = highest_refused(terms, valuations.filter_map(valuation => valuation))
   valuations.map(found => {
     valuation = try found
@@ -119,17 +121,50 @@ spec fn takes_cap_above(terms: Terms, note: Note, valuation: Int) -> Bool {
   }
 }
 
-fn last_on_discount(terms: Terms, note: Note) -> Integer? {
+fn last_on_discount(terms: Terms, note: Note, top_ups: Solver?) -> Integer? {
   require terms.pool_percent < 100
   claim is_last_on_discount(terms, note, result)
 
-  // The terms tie when (pre-money - excluded × (pre-money + investment)) × part paid = cap.
   cap = try note.cap
-  excluded = if note.cap_excludes_pool { terms.pool_percent.units } else { 0 }
+  if not note.cap_excludes_pool { return last_with_fixed_pool(terms, note, cap, 0) }
+  solver = top_ups else return last_with_fixed_pool(terms, note, cap, terms.pool_percent.units)
+  last_with_top_up(terms, note, cap, solver)
+}
+
+// The note's switch if its cap left out the same part of the company at every valuation. That's
+// `excluded`, out of `hundred_percent`.
+fn last_with_fixed_pool(terms: Terms, note: Note, cap: Amount, excluded: Int) -> Integer {
+  require 0 <= excluded < hundred_percent
+
+  // The terms tie when (pre-money - excluded × (pre-money + investment)) × part paid = cap.
   scaled_cap = Integer.from_int(cap.units).mul_int(hundred_percent * hundred_percent)
   offset = Integer.from_int(terms.investor.amount.units).mul_int(excluded * note.part_paid())
   slope = (hundred_percent - excluded) * note.part_paid()
   Fraction(scaled_cap.add(offset), Integer.from_int(slope)).floor()
+}
+
+// A top-up is somewhere between no pool and a whole one, and so is the switch. What the cap covers
+// is worth more at each higher valuation, so a binary search finds it.
+fn last_with_top_up(terms: Terms, note: Note, cap: Amount, solver: Solver) -> Integer {
+  require terms.pool_percent < 100
+
+  // Wherever this note's terms tie, the other caps that exclude the pool cover the same value as
+  // its own. Holding those notes to the terms that they take there may misjudge the top-up, but
+  // never which side of the tie it's on. That saves solving the round at each step.
+  safes = solver.safes_covering(conversion.tie_value(note, cap))
+
+  var on_discount = last_with_fixed_pool(terms, note, cap, 0)
+  var on_cap = last_with_fixed_pool(terms, note, cap, terms.pool_percent.units).add_int(1)
+  while on_discount.add_int(1).compare(on_cap) < 0 {
+    middle = Fraction(on_discount.add(on_cap), Integer.from_int(2)).floor()
+    covered = solver.value_given(terms, middle, safes).taken_from(middle)
+    match conversion.better_term(note, covered) {
+      :discount => on_discount = middle
+      :cap(_) => on_cap = middle
+    }
+  }
+
+  on_discount
 }
 
 // No valuation up to this one has a solution that leaves anything for the existing holders.

@@ -37,12 +37,12 @@ fn whole_pool(terms: Terms, pre_money: Integer) -> Fraction {
   Fraction(post_money.mul_int(terms.pool_percent.units), Integer.from_int(hundred_percent))
 }
 
-fn Solver.safes_covering(self, covered: Fraction) -> Total {
+pub fn Solver.safes_covering(self, covered: Fraction) -> Total {
   @stakes.total(cap_excludes_pool: true, covered: covered)
 }
 
 // The new pool's value if the SAFEs were held to the terms on which they were added up.
-fn Solver.value_given(self, terms: Terms, pre_money: Integer, safes: Total) -> Fraction {
+pub fn Solver.value_given(self, terms: Terms, pre_money: Integer, safes: Total) -> Fraction {
   common = @stakes.common
   others = @stakes.total(cap_excludes_pool: false, covered: fraction.whole(pre_money))
 
