@@ -100,6 +100,11 @@ pub fn solve(terms: Terms, pre_money_cents: Integer) -> Outcome? {
   topped_up else search(terms, pre_money, false) else panic("the unused shares left no solution")
 }
 
+// Whether the note at this position takes its cap, even if the round is refused.
+pub fn takes_cap(terms: Terms, pre_money_cents: Integer, at: Size) -> Bool {
+  (solve(terms, pre_money_cents) else promises(terms, pre_money_cents)).notes[at].takes_cap
+}
+
 fn Outcome.new_shares(self) -> Ratio {
   var shares = @investor.plus(@pool)
   for note in @notes { shares = shares.plus(note.shares) }

@@ -73,7 +73,7 @@ fn summary(terms: Terms, settled: CapTable) -> Text {
   proved require is_table_for(terms, settled)
 
   post_money = Integer.from_int(terms.pre_money.units).add_int(terms.investor.amount.units)
-  rows: List<List<Text>> = [
+  var rows: List<List<Text>> = [
     [
       "Price per share",
       "{figures.price(settled.price)} (exactly {figures.exact_price(settled.price)})",
@@ -81,6 +81,12 @@ fn summary(terms: Terms, settled: CapTable) -> Text {
     ["Pre-money valuation", figures.amount(terms.pre_money)],
     ["Post-money valuation", figures.dollars(post_money)],
   ]
+  if settled.unused_pool > 0 {
+    reserved = settled.pool.add_int(settled.unused_pool)
+    part = figures.percent(reserved, settled.total)
+    rows.push(["Pool after the round", "{figures.shares(reserved)} ({part})"])
+  }
+
   unicode.format_table(rows, [])
 }
 
@@ -162,7 +168,7 @@ fn conversions(terms: Terms, settled: CapTable) -> Text {
       converted.note.name,
       figures.amount(converted.note.amount),
       figures.price(converted.price),
-      describe_term(converted.note, converted.term),
+      describe_term(terms, converted.note, converted.term),
       describe_switch(terms, converted, switches[at]),
     ])
   }
@@ -170,9 +176,10 @@ fn conversions(terms: Terms, settled: CapTable) -> Text {
   unicode.format_table(rows, [:left, :right, :right])
 }
 
-fn describe_term(note: Note, term: Term) -> Text {
+fn describe_term(terms: Terms, note: Note, term: Term) -> Text {
+  pool = if terms.unused_pool > 0 { "new pool" } else { "pool" }
   match term {
-    :cap(cap) if note.cap_excludes_pool => "{figures.amount(cap)} cap before pool"
+    :cap(cap) if note.cap_excludes_pool => "{figures.amount(cap)} cap before {pool}"
     :cap(cap) => "{figures.amount(cap)} cap"
     :discount if note.discount_percent == 0 => "round price"
     :discount => "{note.discount_percent.text().without_trailing_zeros()}% discount"

@@ -56,7 +56,8 @@ fn expect_percent(text: Str, part: Ratio) {
 }
 
 fn expect_summary(rows: [List<Str>], terms: Terms, price: Ratio) {
-  expect rows.map(row => row[0])
+  expect rows.size == if terms.unused_pool > 0 { 4 } else { 3 }
+  expect rows[..3].map(row => row[0])
     == ["Price per share", "Pre-money valuation", "Post-money valuation"]
   expect_price(rows[0][1].cut(' ').0, price)
 
@@ -67,6 +68,14 @@ fn expect_summary(rows: [List<Str>], terms: Terms, price: Ratio) {
 
   expect read_cents(rows[1][1]) == cents(terms.pre_money)
   expect read_cents(rows[2][1]) == cents(terms.pre_money).add(cents(terms.investor.amount))
+}
+
+fn expect_pool_line(line: [Str], holdings: [List<Str>]) {
+  [.., unused_row, new_row, total_row] = holdings else panic("the holdings have too few rows")
+  reserved = read_shares(unused_row[2]).add(read_shares(new_row[2]))
+  part = between(line[1], "(", ")")
+  expect line == ["Pool after the round", "{reserved.decimal().with_commas()} ({part})"]
+  expect_percent(part, exactly(reserved).over(exactly(read_shares(total_row[1]))))
 }
 
 fn expect_holdings(rows: [List<Str>], terms: Terms, exact: Outcome) {
@@ -104,9 +113,10 @@ fn expect_holdings(rows: [List<Str>], terms: Terms, exact: Outcome) {
   expect sum == total
 }
 
-fn expect_term(text: Str, note: Note, choice: Choice) {
+fn expect_term(text: Str, terms: Terms, note: Note, choice: Choice) {
   if choice.takes_cap {
-    words = if note.cap_excludes_pool { " cap before pool" } else { " cap" }
+    before_pool = if terms.unused_pool > 0 { " cap before new pool" } else { " cap before pool" }
+    words = if note.cap_excludes_pool { before_pool } else { " cap" }
     expect text.strip_suffix(words).map(cap => read_cents(cap)) == note.cap.map(cap => cents(cap))
   } else if note.discount_percent == 0 {
     expect text == "round price"
@@ -127,8 +137,8 @@ fn expect_switch(text: Str, terms: Terms, at: Size, choice: Choice) -> Integer? 
   figure = text.split(' ').first_where(word => word.starts_with("$"))
     else panic("no valuation in '{text}'")
   valuation = read_cents(figure)
-  expect not model.promises(terms, valuation).notes[at].takes_cap
-  expect model.promises(terms, valuation.add_int(1)).notes[at].takes_cap
+  expect not model.takes_cap(terms, valuation, at)
+  expect model.takes_cap(terms, valuation.add_int(1), at)
 
   is_refused = model.solve(terms, valuation) is none
   if choice.takes_cap {
@@ -188,6 +198,7 @@ fn expect_true_report(terms: Terms) -> List<Integer> {
   expect tables.size == if terms.notes.is_empty() { 2 } else { 3 }
   expect_summary(tables[0], terms, exact.price)
   expect_holdings(tables[1], terms, exact)
+  if terms.unused_pool > 0 { expect_pool_line(tables[0][3], tables[1]) }
   if terms.notes.is_empty() { return [] }
 
   var switches = List<Integer>()
@@ -196,7 +207,7 @@ fn expect_true_report(terms: Terms) -> List<Integer> {
     (note, choice) = (terms.notes[at], exact.notes[at])
     expect row.size == 5 and row[0] == note.name and read_cents(row[1]) == cents(note.amount)
     expect_price(row[2], choice.price)
-    expect_term(row[3], note, choice)
+    expect_term(row[3], terms, note, choice)
     if expect_switch(row[4], terms, at, choice) is some(valuation) { switches.push(valuation) }
   }
 
@@ -222,11 +233,7 @@ test "so is every warning when there are few shares" (sketch: Sketch, shares: u8
   _ = expect_true_report(Sketch { ..sketch, shares, other_holders: [] }.terms())
 }
 
-test "the report is still true at a printed switch, and a cent above it" (
-  sketch: Sketch,
-  pick: u8,
-) {
-  terms = sketch.terms()
+fn expect_true_around_switch(terms: Terms, pick: u8) {
   switches = expect_true_report(terms)
   if switches.is_empty() { return }
   valuation =
@@ -234,6 +241,22 @@ test "the report is still true at a printed switch, and a cent above it" (
   for pre_money in [valuation, valuation + 1] {
     _ = expect_true_report(Terms { ..terms, pre_money: Dollars.units(pre_money) })
   }
+}
+
+test "the report is still true at a printed switch, and a cent above it" (
+  sketch: Sketch,
+  pick: u8,
+) {
+  expect_true_around_switch(sketch.terms(), pick)
+}
+
+test "so it is with an unused pool" (sketch: Sketch, size: u8, pick: u8) {
+  expect_true_around_switch(sketch.terms_with_unused_pool(size), pick)
+}
+
+test "and with an unused pool among few shares" (sketch: Sketch, shares: u8, size: u8) {
+  few = Sketch { ..sketch, shares, other_holders: [] }
+  _ = expect_true_report(few.terms_with_unused_pool(size))
 }
 
 test "entries with the same name each get their own row" {

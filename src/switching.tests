@@ -72,10 +72,9 @@ fn expect_model_switches(terms: Terms) {
     at_switch = model.solve(terms, switch.valuation)
     expect switch.is_refused == (at_switch is none)
     next_cent = switch.valuation.add_int(1)
-    above = model.solve(terms, next_cent)
-    expect at_switch is none or above is not none
-    expect not (at_switch else model.promises(terms, switch.valuation)).notes[at].takes_cap
-    expect (above else model.promises(terms, next_cent)).notes[at].takes_cap
+    expect at_switch is none or model.solve(terms, next_cent) is not none
+    expect not model.takes_cap(terms, switch.valuation, at)
+    expect model.takes_cap(terms, next_cent, at)
   }
 }
 
