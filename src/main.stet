@@ -17,10 +17,13 @@ import ./terms
 //
 //   {"pre_money": 8000000,
 //    "investor": {"name": "Fund", "amount": 2000000},
-//    "pool_percent": 10,
+//    "pool_percent": 10, "unused_pool": 400000,
 //    "holders": [{"name": "Ada", "shares": 6000000}],
 //    "notes": [{"name": "Angel", "amount": 500000,
 //               "discount_percent": 20, "cap": 4000000}]}
+//
+// unused_pool is optional: the shares that are reserved for employees and not yet
+// granted or promised. The new pool tops them up to pool_percent.
 data Options { file: cli.FileOrDash? }
 
 Options is cli.Cli { file as "FILE" }

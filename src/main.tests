@@ -448,7 +448,8 @@ test "the terms shown by --help can be solved" with scenarios {
     help = run_command("--help").stdout
     start = help.find('{') else panic("the help has a sample")
     end = help.find_last('}') else panic("the help has a sample")
-    expect run_command("", input: help[start..=end]).stdout.contains("(exactly $1)")
+    stdout = run_command("", input: help[start..=end]).stdout
+    expect stdout.contains("(exactly $1)") and stdout.contains("Unused pool")
   })
 }
 
