@@ -132,22 +132,14 @@ pub fn settle(terms: Terms) -> CapTable {
   if split.is_overpromised() { fail Overpromised { split } }
 
   proof ownership.parts_are_not_negative(terms, pre_money.value(), split)
-  prove terms.pool_percent < 100
+  proof ownership.pool_is_under_everything(terms, pre_money.value(), split)
   left_over = split.whole.sub(split.promised())
   existing = terms.holders_shares().add_int(terms.unused_pool)
   post_money = pre_money.add_int(terms.investor.amount.units)
   price = Fraction(post_money.mul(left_over), split.whole.mul(existing))
 
-  notes = List.filled_by(terms.notes.size, at => {
-    note = terms.notes[at]
-
-    // The note's price is the one at which its money buys just its slices.
-    note_price = Fraction(left_over.mul_int(note.amount.units), split.notes[at].mul(existing))
-    shares = shares_bought(note.amount, note_price)
-    ConvertedNote { note, term: split.term_of(note, post_money), price: note_price, shares }
-  })
-
-  proof notes_follow_split(terms, split, existing.value(), price, notes)
+  notes = convert_notes(terms, split, existing, left_over)
+  proof notes_follow_split(terms, split, terms.existing(), price, notes)
 
   investor = shares_bought(terms.investor.amount, price)
   issued = existing.add(fraction.total(notes, note => note.shares)).add(investor)
@@ -155,7 +147,8 @@ pub fn settle(terms: Terms) -> CapTable {
   prove investor.value() >= 0
   prove issued.value() > 0
   pool = pool_shares(issued, terms)
-  settled = CapTable {
+  proof total_follows_split(terms, split, price, notes, investor.value(), pool.value())
+  CapTable {
     split,
     price,
     holders: terms.holders,
@@ -165,9 +158,6 @@ pub fn settle(terms: Terms) -> CapTable {
     pool,
     total: issued.add(pool),
   }
-
-  proof total_follows_split(terms, settled)
-  settled
 }
 
 // The whole shares that a note would get on one term. The discount comes off the round's price,
@@ -228,6 +218,35 @@ spec fn pays_lower_price(
   } else {
     pays_discount
   }
+}
+
+// Each note's price is the one at which its money buys just its slices. The `left_over` slices
+// stand for the `existing` shares.
+fn convert_notes(
+  terms: Terms,
+  split: Split,
+  existing: Integer,
+  left_over: Integer,
+) -> List<ConvertedNote> {
+  proved require keeps_promises(split, terms, terms.pre_money.units)
+  proved require existing.value() == terms.existing(), existing.value() > 0
+  proved require left_over.value() == split.left_over(), left_over.value() > 0
+  claim result.size == terms.notes.size
+  claim every i in 0..result.size { is_read_from_split(result[i], terms, split, i) }
+
+  proof ownership.parts_are_not_negative(terms, terms.pre_money.units, split)
+  post_money = Integer.from_int(terms.pre_money.units).add_int(terms.investor.amount.units)
+  var notes = List<ConvertedNote>()
+  for at, note in terms.notes {
+    invariant notes.size == at
+    invariant every i in 0..at { is_read_from_split(notes[i], terms, split, i) }
+
+    price = Fraction(left_over.mul_int(note.amount.units), split.notes[at].mul(existing))
+    shares = shares_bought(note.amount, price)
+    notes.push(ConvertedNote { note, term: split.term_of(note, post_money), price, shares })
+  }
+
+  notes
 }
 
 // The amount pays for these shares, and wouldn't pay for one more.

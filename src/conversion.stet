@@ -46,3 +46,17 @@ pub fn stake(note: Note, term: Term) -> Fraction {
     :cap(cap) => Fraction(amount, Integer.from_int(cap.units))
   }
 }
+
+// A cap that's the better term stays so if it covers more.
+pub proof fn more_cover_keeps_cap(
+  note: Note,
+  low: Int,
+  low_scale: Int,
+  high: Int,
+  high_scale: Int,
+) {
+  require low_scale > 0, high_scale > 0, low * high_scale <= high * low_scale
+  claim if is_cap_better(note, low, low_scale) { is_cap_better(note, high, high_scale) }
+
+  mul_monotonic(low * high_scale, high * low_scale, note.part_paid())
+}

@@ -96,23 +96,9 @@ pub fn common_denominator(fractions: [Fraction]) -> Integer {
   common
 }
 
-// Two spellings of one fraction compare in the same way with `top / bottom`.
-pub proof fn rescaling_keeps_order(
-  first: Fraction,
-  numerator: Int,
-  denominator: Int,
-  top: Int,
-  bottom: Int,
-) {
-  require denominator > 0
-  require numerator * first.denominator.value() == first.numerator.value() * denominator
-
-  spec first_gap = first.numerator.value() * bottom - top * first.denominator.value()
-  spec second_gap = numerator * bottom - top * denominator
-  claim (first_gap > 0) == (second_gap > 0) and (first_gap < 0) == (second_gap < 0)
-
-  // The gaps differ only by the positive denominators.
-  prove first_gap * denominator == second_gap * first.denominator.value()
+pub proof fn multiple_is_divisible(number: Int, divisor: Int, factor: Int) {
+  require divisor > 0, number % divisor == 0
+  claim number * factor % divisor == 0
 }
 
 // Rounding `a / b` and `c / d` down never reverses their order.

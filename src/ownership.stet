@@ -2,10 +2,9 @@
 import big { Integer }
 import ./conversion { Term }
 import ./fraction { Fraction }
-import ./terms { Note, Terms, hundred_percent }
+import ./proofs/trial
+import ./terms { Note, Terms, UnusedShares, hundred_percent }
 import ./top_up
-
-part proofs/ownership
 
 // The company after the round, cut into `whole` equal slices. There are enough of them that every
 // promise is a whole number of slices. `pool` is only the new pool.
@@ -140,15 +139,93 @@ pub fn divide(terms: Terms, pre_money: Integer) -> Split {
       )
     }
 
+    spec covered = conversion.covered_value(note, pre_money, new_pool)
+    spec factor = if note.cap_excludes_pool {
+      covered.numerator.value()
+    } else {
+      pre_money.value() * new_pool.denominator.value()
+    }
+
+    prove split.covered_by(note) == common.value() * factor
+    prove split.covered_by(note) * covered.denominator.value()
+      == covered.numerator.value() * slices_per_cent.value()
+    proof conversion.more_cover_keeps_cap(
+      note,
+      split.covered_by(note),
+      slices_per_cent.value(),
+      covered.numerator.value(),
+      covered.denominator.value(),
+    )
+    proof conversion.more_cover_keeps_cap(
+      note,
+      covered.numerator.value(),
+      covered.denominator.value(),
+      split.covered_by(note),
+      slices_per_cent.value(),
+    )
+    proof fraction.multiple_is_divisible(common.value(), stakes[at].denominator.value(), factor)
+    proof fraction.multiple_is_divisible(
+      common.value(),
+      stakes[at].denominator.value(),
+      new_pool.denominator.value(),
+    )
     slices = match chosen[at] {
       :discount => stakes[at].numerator_over(slices_per_cent)
       :cap(_) => stakes[at].numerator_over(split.covered(note))
     }
 
+    proof stake_is_better_term(
+      note,
+      chosen[at],
+      slices.value(),
+      post_money.value(),
+      slices_per_cent.value(),
+      split.covered_by(note),
+    )
     split.notes.push(slices)
   }
 
+  prove top_up.has_new_pool(split, terms, pre_money.value(), new_pool)
   split
+}
+
+proof fn stake_is_better_term(
+  note: Note,
+  term: Term,
+  slices: Int,
+  post_money: Int,
+  slices_per_cent: Int,
+  covered: Int,
+) {
+  spec (amount, paid) = (note.amount.units, note.part_paid())
+
+  require post_money > 0,
+    (term is :cap(_)) == conversion.is_cap_better(note, covered, slices_per_cent)
+  require match term {
+    :discount => slices * paid == amount * hundred_percent * slices_per_cent
+    :cap(cap) => note.cap == cap and slices * cap.units == amount * covered
+  }
+
+  claim gets_better_term(note, slices, post_money, slices_per_cent * post_money, covered)
+
+  spec beyond_discount = slices * paid - amount * hundred_percent * slices_per_cent
+  if note.cap is some(cap) {
+    spec beyond_cap = slices * cap.units - amount * covered
+    fraction.same_sign(
+      beyond_discount * cap.units - beyond_cap * paid,
+      1,
+      covered * paid - cap.units * hundred_percent * slices_per_cent,
+      amount,
+    )
+    prove min(beyond_discount, beyond_cap) == 0
+  }
+
+  fraction.same_sign(
+    slices * post_money * paid - amount * (slices_per_cent * post_money) * hundred_percent,
+    1,
+    beyond_discount,
+    post_money,
+  )
 }
 
 // The terms have just one solution: any two splits that keep the promises leave the same part of
@@ -158,38 +235,49 @@ pub proof fn solution_is_unique(terms: Terms, pre_money: Int, first: Split, seco
   require keeps_promises(first, terms, pre_money), keeps_promises(second, terms, pre_money)
   claim first.left_over() * second.whole.value() == second.left_over() * first.whole.value()
 
-  spec post_money = pre_money + terms.investor.amount.units
-  spec first_whole = first.whole.value()
-  spec second_whole = second.whole.value()
-  prove first.investor.value() * second_whole == second.investor.value() * first_whole
-  prove every i in 0..terms.notes.size {
-    first.notes[i].value() * second_whole == second.notes[i].value() * first_whole
-  } by {
-    note_gets_no_more(
-      terms.notes[i],
-      post_money,
-      first,
-      first.notes[i].value(),
-      second,
-      second.notes[i].value(),
-    )
-    note_gets_no_more(
-      terms.notes[i],
-      post_money,
-      second,
-      second.notes[i].value(),
-      first,
-      first.notes[i].value(),
-    )
+  spec (a, b) = (trial.of_split(first, terms, pre_money), trial.of_split(second, terms, pre_money))
+  trial.split_is_trial(first, terms, pre_money)
+  trial.split_is_trial(second, terms, pre_money)
+  trial.covered_value_grows(terms, a, b)
+  trial.covered_value_grows(terms, b, a)
+  trial.same_pool_is_same_trial(terms, a, b)
+  spec lead = first.left_over() * second.whole.value() - second.left_over() * first.whole.value()
+  prove lead * (pre_money + terms.investor.amount.units) == 0
+}
+
+// The new pool is never more than the whole percentage. It's all of that if there are no unused
+// shares, or if nothing is left over for them.
+pub proof fn pool_is_within_percentage(terms: Terms, whole: Int, pool: Int, left_over: Int) {
+  require whole > 0, is_topped_up(terms, whole, pool, left_over)
+  claim 0 <= pool * hundred_percent <= terms.pool_percent.units * whole
+  claim if terms.unused_pool == 0 or left_over <= 0 {
+    pool * hundred_percent == terms.pool_percent.units * whole
   }
 
-  proportional_sums(first.notes, second_whole, second.notes, first_whole)
+  terms.has_holders()
+  spec excess = pool * hundred_percent - terms.pool_percent.units * whole
+  prove pool_surplus(terms, whole, pool, left_over)
+    == excess * terms.existing() + max(left_over, 0) * terms.unused_pool * hundred_percent
+  prove max(left_over, 0) * terms.unused_pool >= 0
+}
+
+// A split that leaves nothing over is the solution for any number of unused shares.
+pub proof fn refusal_ignores_unused_pool(
+  terms: Terms,
+  pre_money: Int,
+  split: Split,
+  unused_pool: UnusedShares,
+) {
+  require keeps_promises(split, terms, pre_money), split.left_over() <= 0
+  claim keeps_promises(split, Terms { ..terms, unused_pool }, pre_money)
+
+  pool_is_within_percentage(terms, split.whole.value(), split.pool.value(), split.left_over())
 }
 
 pub proof fn parts_are_not_negative(terms: Terms, pre_money: Int, split: Split) {
   require pre_money > 0, keeps_promises(split, terms, pre_money)
   claim split.investor.value() >= 0 and split.pool.value() >= 0
-  claim every i in 0..split.notes.size { split.notes[i].value() >= 0 } by {
+  claim every i in 0..split.notes.size { split.notes[i].value() > 0 } by {
     note_gets_something(
       terms.notes[i],
       split.notes[i].value(),
@@ -199,6 +287,19 @@ pub proof fn parts_are_not_negative(terms: Terms, pre_money: Int, split: Split) 
   }
 
   claim split.notes.sum(slices => slices.value()) >= 0
+}
+
+// However many unused shares there are, a pool of 100% leaves nothing over.
+pub proof fn pool_is_under_everything(terms: Terms, pre_money: Int, split: Split) {
+  require pre_money > 0, keeps_promises(split, terms, pre_money), split.left_over() > 0
+  claim terms.pool_percent < 100
+
+  terms.has_holders()
+  parts_are_not_negative(terms, pre_money, split)
+  mul_monotonic(terms.unused_pool + 1, terms.existing(), split.left_over())
+  mul_monotonic(split.pool.value() + split.left_over(), split.whole.value(), terms.existing())
+  prove terms.pool_percent.units * (split.whole.value() * terms.existing())
+    < hundred_percent * (split.whole.value() * terms.existing())
 }
 
 // A round that works at one valuation works at every higher one.
@@ -214,78 +315,17 @@ pub proof fn higher_valuation_is_solved(
   require low.left_over() > 0
   claim high.left_over() > 0
 
-  spec low_post = low_valuation + terms.investor.amount.units
-  spec high_post = high_valuation + terms.investor.amount.units
-
-  // The room for the notes and the holders grows as the investor's part shrinks.
-  parts_are_not_negative(terms, low_valuation, low)
-  room_grows(terms, low_post, low, high_post, high)
-
-  // No note takes a larger part of that room, so together they still don't fill it.
-  prove every i in 0..terms.notes.size {
-    high.notes[i].value() * low.room() <= low.notes[i].value() * high.room()
-  } by {
-    note_takes_less_room(
-      terms.notes[i],
-      low_post,
-      low,
-      low.notes[i].value(),
-      high_post,
-      high,
-      high.notes[i].value(),
-    )
-  }
-
-  sums_keep_order(high.notes, low.room(), low.notes, high.room())
+  trial.split_is_trial(low, terms, low_valuation)
+  trial.split_is_trial(high, terms, high_valuation)
+  trial.left_over_remains(
+    terms,
+    trial.of_split(low, terms, low_valuation),
+    trial.of_split(high, terms, high_valuation),
+  )
 }
 
-// The term that a note takes in the first split is open to it in the second too.
-proof fn note_gets_no_more(
-  note: Note,
-  post_money: Int,
-  first: Split,
-  in_first: Int,
-  second: Split,
-  in_second: Int,
-) {
-  spec first_whole = first.whole.value()
-  spec second_whole = second.whole.value()
-  spec first_covered = covered_slices(note, first_whole, first.investor.value(), first.pool.value())
-  spec second_covered =
-    covered_slices(note, second_whole, second.investor.value(), second.pool.value())
-
-  require post_money > 0, first_whole > 0, second_whole > 0
-  require first_covered * second_whole == second_covered * first_whole
-  require gets_better_term(note, in_first, post_money, first_whole, first_covered)
-  require gets_better_term(note, in_second, post_money, second_whole, second_covered)
-
-  claim in_first * second_whole <= in_second * first_whole
-
-  spec amount = note.amount.units
-  if note.cap is some(cap) and in_first * cap.units == amount * first_covered {
-    mul_monotonic(amount * second_covered, in_second * cap.units, first_whole)
-  } else {
-    spec cost = post_money * note.part_paid()
-    mul_monotonic(amount * second_whole * hundred_percent, in_second * cost, first_whole)
-    multiply_both_sides(in_first * cost, amount * first_whole * hundred_percent, second_whole)
-  }
-}
-
-proof fn proportional_sums(
-  first: [Integer],
-  first_factor: Int,
-  second: [Integer],
-  second_factor: Int,
-) {
-  require first.size == second.size
-  require every i in 0..first.size {
-    first[i].value() * first_factor == second[i].value() * second_factor
-  }
-
-  claim first.sum(slices => slices.value()) * first_factor
-    == second.sum(slices => slices.value()) * second_factor
-
-  if first.size > 0 {
-    proportional_sums(first[1..], first_factor, second[1..], second_factor)
-  }
+proof fn note_gets_something(note: Note, slices: Int, post_money: Int, split: Split) {
+  require post_money > 0, split.whole.value() > 0
+  require gets_better_term(note, slices, post_money, split.whole.value(), split.covered_by(note))
+  claim slices > 0
 }

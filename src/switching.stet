@@ -3,7 +3,9 @@ import big { Integer }
 import ./cap_table { Overpromised }
 import ./conversion { Term }
 import ./fraction { Fraction }
+import ./note_values { Total }
 import ./ownership { Split, keeps_promises }
+import ./proofs/trial { Trial }
 import ./terms { Amount, Note, Terms, hundred_percent }
 import ./top_up { Solver }
 
@@ -123,6 +125,7 @@ spec fn takes_cap_above(terms: Terms, note: Note, valuation: Int) -> Bool {
 
 fn last_on_discount(terms: Terms, note: Note, top_ups: Solver?) -> Integer? {
   require terms.pool_percent < 100
+  proved require if top_ups is some(solver) { solver.is_for(terms) } else { terms.unused_pool == 0 }
   claim is_last_on_discount(terms, note, result)
 
   cap = try note.cap
@@ -135,18 +138,29 @@ fn last_on_discount(terms: Terms, note: Note, top_ups: Solver?) -> Integer? {
 // `excluded`, out of `hundred_percent`.
 fn last_with_fixed_pool(terms: Terms, note: Note, cap: Amount, excluded: Int) -> Integer {
   require 0 <= excluded < hundred_percent
+  proved require note.cap == cap
+  claim result.value() > 0
+  claim if excluded <= least_excluded(terms, note) {
+    takes_discount_up_to(terms, note, result.value())
+  }
+
+  claim if excluded >= most_excluded(terms, note) { takes_cap_above(terms, note, result.value()) }
 
   // The terms tie when (pre-money - excluded × (pre-money + investment)) × part paid = cap.
   scaled_cap = Integer.from_int(cap.units).mul_int(hundred_percent * hundred_percent)
   offset = Integer.from_int(terms.investor.amount.units).mul_int(excluded * note.part_paid())
   slope = (hundred_percent - excluded) * note.part_paid()
-  Fraction(scaled_cap.add(offset), Integer.from_int(slope)).floor()
+  last = Fraction(scaled_cap.add(offset), Integer.from_int(slope)).floor()
+  proof fixed_pool_bounds_switch(terms, note, cap, excluded, last.value())
+  last
 }
 
 // A top-up is somewhere between no pool and a whole one, and so is the switch. What the cap covers
 // is worth more at each higher valuation, so a binary search finds it.
 fn last_with_top_up(terms: Terms, note: Note, cap: Amount, solver: Solver) -> Integer {
   require terms.pool_percent < 100
+  proved require note.cap == cap, note.cap_excludes_pool, solver.is_for(terms)
+  claim is_last_on_discount(terms, note, result)
 
   // Wherever this note's terms tie, the other caps that exclude the pool cover the same value as
   // its own. Holding those notes to the terms that they take there may misjudge the top-up, but
@@ -156,9 +170,14 @@ fn last_with_top_up(terms: Terms, note: Note, cap: Amount, solver: Solver) -> In
   var on_discount = last_with_fixed_pool(terms, note, cap, 0)
   var on_cap = last_with_fixed_pool(terms, note, cap, terms.pool_percent.units).add_int(1)
   while on_discount.add_int(1).compare(on_cap) < 0 {
+    invariant on_discount.value() > 0 and takes_discount_up_to(terms, note, on_discount.value())
+    invariant takes_cap_above(terms, note, on_cap.value() - 1)
+    decreases on_cap.value() - on_discount.value()
+
     middle = Fraction(on_discount.add(on_cap), Integer.from_int(2)).floor()
-    covered = solver.value_given(terms, middle, safes).taken_from(middle)
-    match conversion.better_term(note, covered) {
+    new_pool = solver.value_given(terms, middle, safes)
+    proof held_terms_show_side(terms, note, cap, solver, safes, middle.value(), new_pool)
+    match conversion.better_term(note, new_pool.taken_from(middle)) {
       :discount => on_discount = middle
       :cap(_) => on_cap = middle
     }

@@ -67,11 +67,17 @@ pub spec fn Terms.existing(self) -> Int { @holders.sum(holder => holder.shares) 
 pub fn Terms.holders_shares(self) -> Integer {
   claim result.value() == @holders.sum(holder => holder.shares) and result.value() > 0
 
-  proof holders_have_shares(@holders)
+  proof @has_holders()
   fraction.total(@holders, holder => Integer.from_int(holder.shares))
 }
 
-pub proof fn holders_have_shares(holders: [Holder]) {
+pub proof fn Terms.has_holders(self) {
+  claim @existing() > @unused_pool
+
+  holders_have_shares(@holders)
+}
+
+proof fn holders_have_shares(holders: [Holder]) {
   claim holders.sum(holder => holder.shares) >= holders.size
 }
 

@@ -6,29 +6,78 @@
 import big { Integer }
 import ./fraction { Fraction }
 import ./note_values { Stakes, Total }
+import ./ownership { Split }
+import ./proofs/trial
 import ./terms { Terms, hundred_percent }
+
+part proofs/top_up
 
 // The parts of the work that are the same at every valuation.
 pub data Solver { holders: Integer, stakes: Stakes }
 
+pub spec fn Solver.is_for(self, terms: Terms) -> Bool {
+  @holders.value() + terms.unused_pool == terms.existing() and @stakes.are_of(terms.notes)
+}
+
 // Returns none if there's no unused pool, and so nothing to solve.
 pub fn Solver.of(terms: Terms) -> Solver? {
+  claim if result is some(solver) { solver.is_for(terms) } else { terms.unused_pool == 0 }
+
   if terms.unused_pool == 0 { return none }
   Solver { holders: terms.holders_shares(), stakes: Stakes(terms.notes) }
 }
 
+// The split pays the investor and the notes, and its new pool is worth this many cents.
+pub spec fn has_new_pool(split: Split, terms: Terms, pre_money: Int, cents: Fraction) -> Bool {
+  post_money = pre_money + terms.investor.amount.units
+  ownership.pays_buyers(split, terms, pre_money)
+    and cents.has_value(split.pool.value() * post_money, split.whole.value())
+}
+
+// Give the new pool this value and the buyers their due, and the pool's promise is kept too.
+pub spec fn tops_up(terms: Terms, pre_money: Int, cents: Fraction) -> Bool {
+  opaque
+
+  every split: Split {
+    if has_new_pool(split, terms, pre_money, cents) {
+      ownership.keeps_promises(split, terms, pre_money)
+    }
+  }
+}
+
 // The new pool's value in cents, at a pre-money valuation that needn't be the one in `terms`.
 pub fn value(terms: Terms, pre_money: Integer) -> Fraction {
-  solver = Solver.of(terms) else return whole_pool(terms, pre_money)
+  require pre_money.sign() > 0
+  claim tops_up(terms, pre_money.value(), result)
+
+  spec cents = pre_money.value()
+  solver = Solver.of(terms) else {
+    proof whole_pool_tops_up(terms, cents, whole_pool(terms, pre_money))
+    return whole_pool(terms, pre_money)
+  }
 
   // Start with the SAFEs' terms if there were no new pool. Each answer is at least as large as the
   // last, so SAFEs only ever leave their caps. It's exact once none does.
   var safes = solver.safes_covering(fraction.whole(pre_money))
+  spec var pool = 0
+  spec var scale = 1
   loop {
+    invariant scale > 0 and safes.on_cap.value() >= 0
+    invariant solver.stakes.add_up_to(safes, true, cents * scale - pool, scale)
+    invariant not solver.is_too_much(terms, cents, safes, pool, scale)
+    decreases safes.on_cap.value()
+
     new_pool = solver.value_given(terms, pre_money, safes)
     next = solver.safes_covering(new_pool.taken_from(pre_money))
-    if next.on_cap.compare(safes.on_cap) >= 0 { return new_pool }
+    proof step_is_safe(solver, terms, cents, safes, pool, scale, new_pool, next)
+    if next.on_cap.compare(safes.on_cap) >= 0 {
+      proof solution_tops_up(solver, terms, cents, next, new_pool)
+      return new_pool
+    }
+
     safes = next
+    spec pool = new_pool.numerator.value()
+    spec scale = new_pool.denominator.value()
   }
 }
 
@@ -41,8 +90,46 @@ pub fn Solver.safes_covering(self, covered: Fraction) -> Total {
   @stakes.total(cap_excludes_pool: true, covered: covered)
 }
 
+// What a new pool of `pool / scale` cents leaves over, times `common` and `scale`, if the SAFEs are
+// held to the terms on which they were added up.
+spec fn Solver.left_over(self, pre_money: Int, safes: Total, pool: Int, scale: Int) -> Int {
+  before_pool = pre_money * scale - pool
+  @stakes.common.value() * before_pool
+    - safes.at(before_pool, scale)
+    - @stakes.others(pre_money) * scale
+}
+
+spec fn Solver.surplus(
+  self,
+  terms: Terms,
+  pre_money: Int,
+  safes: Total,
+  pool: Int,
+  scale: Int,
+) -> Int {
+  opaque
+
+  common = @stakes.common.value()
+  whole = (pre_money + terms.investor.amount.units) * (common * scale)
+  ownership.pool_surplus(terms, whole, common * pool, @left_over(pre_money, safes, pool, scale))
+}
+
+pub spec fn Solver.is_top_up_given(
+  self,
+  terms: Terms,
+  pre_money: Int,
+  safes: Total,
+  cents: Fraction,
+) -> Bool {
+  pool = cents.numerator.value()
+  min(pool, @surplus(terms, pre_money, safes, pool, cents.denominator.value())) == 0
+}
+
 // The new pool's value if the SAFEs were held to the terms on which they were added up.
 pub fn Solver.value_given(self, terms: Terms, pre_money: Integer, safes: Total) -> Fraction {
+  proved require @is_for(terms), safes.on_cap.value() >= 0, pre_money.value() > 0
+  claim @is_top_up_given(terms, pre_money.value(), safes, result)
+
   common = @stakes.common
   others = @stakes.total(cap_excludes_pool: false, covered: fraction.whole(pre_money))
 
@@ -59,6 +146,16 @@ pub fn Solver.value_given(self, terms: Terms, pre_money: Integer, safes: Total) 
     .mul(@holders.add_int(terms.unused_pool))
     .sub(left_over.mul_int(terms.unused_pool).mul(target.denominator))
   closed_per_cent = common.mul(@holders).add(safes.on_cap.mul_int(terms.unused_pool))
+  prove left_over.value() == @left_over(pre_money.value(), safes, 0, 1)
+  proof larger_line_is_zero(
+    self,
+    terms,
+    pre_money.value(),
+    safes,
+    left_over.value(),
+    gap.value(),
+    closed_per_cent.value(),
+  )
   if gap.sign() <= 0 { return fraction.whole(Integer.from_int(0)) }
 
   // It's only above the target if nothing is left over. Then the unused shares count for nothing.
