@@ -44,6 +44,11 @@ pub fn settle(terms: Terms) -> CapTable {
     keeps_promises(split, terms, terms.pre_money.units) and split.left_over() <= 0
   }
 
+  // A refusal's figures are those of the same terms with no unused pool.
+  claim if fails Overpromised { split } {
+    keeps_promises(split, Terms { ..terms, unused_pool: 0 }, terms.pre_money.units)
+  }
+
   claim if succeeds {
     keeps_promises(result.split, terms, terms.pre_money.units) and result.split.left_over() > 0
   }
@@ -71,6 +76,13 @@ pub fn settle(terms: Terms) -> CapTable {
   // Whatever its terms say, an early backer never pays more for a share than the new investor.
   claim if succeeds {
     every note in result.notes { not note.price.exceeds(result.price) }
+  }
+
+  // However the pool is topped up, a note with a cap isn't shortchanged. To within a share, it owns
+  // at least its amount's part of the cap, among the holders, the unused pool and the notes.
+  claim if succeeds {
+    owned = terms.existing() + result.notes.sum(note => note.shares.value())
+    every converted in result.notes { has_its_part_of_cap(converted, owned) }
   }
 
   claim if succeeds {
@@ -129,7 +141,10 @@ pub fn settle(terms: Terms) -> CapTable {
 
   pre_money = Integer.from_int(terms.pre_money.units)
   split = ownership.divide(terms, pre_money)
-  if split.is_overpromised() { fail Overpromised { split } }
+  if split.is_overpromised() {
+    proof ownership.refusal_ignores_unused_pool(terms, pre_money.value(), split, 0)
+    fail Overpromised { split }
+  }
 
   proof ownership.parts_are_not_negative(terms, pre_money.value(), split)
   proof ownership.pool_is_under_everything(terms, pre_money.value(), split)
@@ -140,6 +155,7 @@ pub fn settle(terms: Terms) -> CapTable {
 
   notes = convert_notes(terms, split, existing, left_over)
   proof notes_follow_split(terms, split, terms.existing(), price, notes)
+  proof no_cap_is_shortchanged(terms, split, price, notes)
 
   investor = shares_bought(terms.investor.amount, price)
   issued = existing.add(fraction.total(notes, note => note.shares)).add(investor)
@@ -158,6 +174,25 @@ pub fn settle(terms: Terms) -> CapTable {
     pool,
     total: issued.add(pool),
   }
+}
+
+// Unused shares never decide whether a round is refused.
+pub proof fn refusal_is_the_same(terms: Terms, unused_pool: UnusedShares) {
+  spec other = Terms { ..terms, unused_pool }
+
+  claim if settle(terms) fails Overpromised { .. } { not (settle(other) returns _) }
+
+  if settle(terms) fails Overpromised { split } {
+    if settle(other) returns settled {
+      ownership.refusal_ignores_unused_pool(terms, terms.pre_money.units, split, unused_pool)
+      ownership.solution_is_unique(other, terms.pre_money.units, split, settled.split)
+    }
+  }
+}
+
+spec fn has_its_part_of_cap(converted: ConvertedNote, owned: Int) -> Bool {
+  cap = converted.note.cap else return true
+  (converted.shares.value() + 1) * cap.units > converted.note.amount.units * owned
 }
 
 // The whole shares that a note would get on one term. The discount comes off the round's price,

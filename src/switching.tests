@@ -86,7 +86,18 @@ test "so it does with an unused pool" (sketch: Sketch, size: u8) {
   expect_model_switches(sketch.terms_with_unused_pool(size))
 }
 
-test "and with one that dwarfs the holders' shares" (sketch: Sketch, unused_pool: u32) {
+test "unused shares leave every marked switch as it was" (sketch: Sketch, size: u8) {
+  terms = sketch.terms_with_unused_pool(size)
+  with_unused = find(terms)
+  for at, found in find(Terms { ..terms, unused_pool: 0 }) {
+    if found?.is_refused == true { expect with_unused[at] == found }
+  }
+}
+
+test "the model agrees when the unused shares dwarf the holders'" (
+  sketch: Sketch,
+  unused_pool: u32,
+) {
   terms = Sketch { ..sketch, shares: 0, other_holders: [] }.terms_with_unused_pool(0)
   expect_model_switches(Terms { ..terms, unused_pool })
 }

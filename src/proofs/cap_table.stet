@@ -270,6 +270,38 @@ proof fn total_follows_split(
   }
 }
 
+proof fn no_cap_is_shortchanged(
+  terms: Terms,
+  split: Split,
+  price: Fraction,
+  notes: [ConvertedNote],
+) {
+  spec (existing, left_over) = (terms.existing(), split.left_over())
+  spec owned = existing + notes.sum(note => note.shares.value())
+
+  require is_solution(terms, split, existing, price), notes.size == terms.notes.size
+  require every i in 0..notes.size { is_read_from_split(notes[i], terms, split, i) }
+
+  claim every i in 0..notes.size { has_its_part_of_cap(notes[i], owned) }
+
+  notes_follow_split(terms, split, existing, price, notes)
+  rounded_sum(notes, split.notes, existing, left_over)
+  spec before_pool = split.whole.value() - split.investor.value() - split.pool.value()
+  prove owned * left_over <= before_pool * existing
+  prove every i in 0..notes.size { has_its_part_of_cap(notes[i], owned) } by {
+    spec (note, slices) = (terms.notes[i], split.notes[i].value())
+    prove notes[i].note == note
+    if note.cap is some(cap) {
+      spec (amount, one_more) = (note.amount.units, notes[i].shares.value() + 1)
+      mul_monotonic(before_pool, split.covered_by(note), amount)
+      mul_monotonic(amount * before_pool, slices * cap.units, existing)
+      mul_monotonic(owned * left_over, before_pool * existing, amount)
+      mul_monotonic(slices * existing + 1, one_more * left_over, cap.units)
+      prove one_more * cap.units * left_over > amount * owned * left_over
+    }
+  }
+}
+
 proof fn rounded_sum(notes: [ConvertedNote], exact: [Integer], existing: Int, left_over: Int) {
   require notes.size == exact.size
   require every i in 0..notes.size {
