@@ -274,7 +274,6 @@ fn convert_notes(
   var notes = List<ConvertedNote>()
   for at, note in terms.notes {
     invariant notes.size == at
-    invariant every i in 0..at { is_read_from_split(notes[i], terms, split, i) }
 
     price = Fraction(left_over.mul_int(note.amount.units), split.notes[at].mul(existing))
     shares = shares_bought(note.amount, price)

@@ -57,6 +57,4 @@ pub proof fn more_cover_keeps_cap(
 ) {
   require low_scale > 0, high_scale > 0, low * high_scale <= high * low_scale
   claim if is_cap_better(note, low, low_scale) { is_cap_better(note, high, high_scale) }
-
-  mul_monotonic(low * high_scale, high * low_scale, note.part_paid())
 }

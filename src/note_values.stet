@@ -96,7 +96,6 @@ pub fn Stakes.total(self, cap_excludes_pool: Bool, covered: Fraction) -> Total {
   for at, stake in @notes {
     invariant on_discount.value() == discounts(@notes[..at], cap_excludes_pool, cents, scale)
     invariant on_cap.value() == caps(@notes[..at], cap_excludes_pool, cents, scale)
-    invariant if every other in @notes { other.on_cap.value() >= 0 } { on_cap.value() >= 0 }
 
     if stake.note.cap_excludes_pool != cap_excludes_pool { continue }
     match conversion.better_term(stake.note, covered) {

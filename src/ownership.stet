@@ -129,45 +129,14 @@ pub fn divide(terms: Terms, pre_money: Integer) -> Split {
 
   for at, note in terms.notes {
     invariant split.notes.size == at
-    invariant every i in 0..at {
-      gets_better_term(
-        terms.notes[i],
-        split.notes[i].value(),
-        post_money.value(),
-        split.whole.value(),
-        split.covered_by(terms.notes[i]),
-      )
-    }
 
-    spec covered = conversion.covered_value(note, pre_money, new_pool)
-    spec factor = if note.cap_excludes_pool {
-      covered.numerator.value()
-    } else {
-      pre_money.value() * new_pool.denominator.value()
-    }
-
-    prove split.covered_by(note) == common.value() * factor
-    prove split.covered_by(note) * covered.denominator.value()
-      == covered.numerator.value() * slices_per_cent.value()
-    proof conversion.more_cover_keeps_cap(
+    proof cap_covers_slices(
       note,
-      split.covered_by(note),
-      slices_per_cent.value(),
-      covered.numerator.value(),
-      covered.denominator.value(),
-    )
-    proof conversion.more_cover_keeps_cap(
-      note,
-      covered.numerator.value(),
-      covered.denominator.value(),
-      split.covered_by(note),
-      slices_per_cent.value(),
-    )
-    proof fraction.multiple_is_divisible(common.value(), stakes[at].denominator.value(), factor)
-    proof fraction.multiple_is_divisible(
+      pre_money.value(),
+      new_pool,
       common.value(),
       stakes[at].denominator.value(),
-      new_pool.denominator.value(),
+      split.covered_by(note),
     )
     slices = match chosen[at] {
       :discount => stakes[at].numerator_over(slices_per_cent)
@@ -189,6 +158,37 @@ pub fn divide(terms: Terms, pre_money: Integer) -> Split {
   split
 }
 
+// A cap favors the same term whether what it covers is given in cents or in slices, and a stake in
+// those slices is a whole number of them.
+proof fn cap_covers_slices(
+  note: Note,
+  pre_money: Int,
+  new_pool: Fraction,
+  common: Int,
+  stake_denominator: Int,
+  covered: Int,
+) {
+  spec scale = new_pool.denominator.value()
+  spec cents = pre_money * scale
+    - if note.cap_excludes_pool { new_pool.numerator.value() } else { 0 }
+
+  require common > 0,
+    stake_denominator > 0,
+    common % stake_denominator == 0,
+    covered == common * cents
+
+  claim covered % stake_denominator == 0 and common * scale % stake_denominator == 0
+  claim conversion.is_cap_better(note, covered, common * scale)
+    == if note.cap_excludes_pool {
+      conversion.is_cap_better(note, cents, scale)
+    } else {
+      conversion.is_cap_better(note, pre_money, 1)
+    }
+
+  fraction.multiple_is_divisible(common, stake_denominator, cents)
+  fraction.multiple_is_divisible(common, stake_denominator, scale)
+}
+
 proof fn stake_is_better_term(
   note: Note,
   term: Term,
@@ -207,25 +207,6 @@ proof fn stake_is_better_term(
   }
 
   claim gets_better_term(note, slices, post_money, slices_per_cent * post_money, covered)
-
-  spec beyond_discount = slices * paid - amount * hundred_percent * slices_per_cent
-  if note.cap is some(cap) {
-    spec beyond_cap = slices * cap.units - amount * covered
-    fraction.same_sign(
-      beyond_discount * cap.units - beyond_cap * paid,
-      1,
-      covered * paid - cap.units * hundred_percent * slices_per_cent,
-      amount,
-    )
-    prove min(beyond_discount, beyond_cap) == 0
-  }
-
-  fraction.same_sign(
-    slices * post_money * paid - amount * (slices_per_cent * post_money) * hundred_percent,
-    1,
-    beyond_discount,
-    post_money,
-  )
 }
 
 // The terms have just one solution: any two splits that keep the promises leave the same part of
@@ -255,10 +236,6 @@ pub proof fn pool_is_within_percentage(terms: Terms, whole: Int, pool: Int, left
   }
 
   terms.has_holders()
-  spec excess = pool * hundred_percent - terms.pool_percent.units * whole
-  prove pool_surplus(terms, whole, pool, left_over)
-    == excess * terms.existing() + max(left_over, 0) * terms.unused_pool * hundred_percent
-  prove max(left_over, 0) * terms.unused_pool >= 0
 }
 
 // A split that leaves nothing over is the solution for any number of unused shares.
@@ -294,7 +271,6 @@ pub proof fn pool_is_under_everything(terms: Terms, pre_money: Int, split: Split
   require pre_money > 0, keeps_promises(split, terms, pre_money), split.left_over() > 0
   claim terms.pool_percent < 100
 
-  terms.has_holders()
   parts_are_not_negative(terms, pre_money, split)
   mul_monotonic(terms.unused_pool + 1, terms.existing(), split.left_over())
   mul_monotonic(split.pool.value() + split.left_over(), split.whole.value(), terms.existing())

@@ -123,12 +123,17 @@ fn holdings(terms: Terms, settled: CapTable) -> List<Holding> {
     shares: Integer.from_int(holder.shares),
   })
 
+  // Summing each group of rows as it's added keeps the proof of the total short.
+  spec held = settled.holders.sum(holder => holder.shares)
+  prove rows.sum(row => row.shares.value()) == held
   rows.append(settled.notes.map(converted => Holding {
     name: converted.note.name,
     kind: :note,
     shares: converted.shares,
   }))
 
+  // And now the notes' rows.
+  prove rows.sum(row => row.shares.value()) == held + settled.notes.sum(note => note.shares.value())
   rows.push(Holding { name: terms.investor.name, kind: :investor, shares: settled.investor })
   if settled.unused_pool > 0 {
     unused = Integer.from_int(settled.unused_pool)

@@ -42,8 +42,8 @@ pub data Note {
   discount_percent: Discount = 0,
   cap: Amount? = none,
 
-  // A cap values the existing shares, all of the notes' shares and, unless this is set, the new
-  // pool.
+  // A cap values the holders' shares, the unused pool, all of the notes' shares and, unless this is
+  // set, the new pool.
   cap_excludes_pool: Bool = false,
 } where cap is not none or not cap_excludes_pool, "cap_excludes_pool needs a cap"
 
@@ -67,19 +67,10 @@ pub spec fn Terms.existing(self) -> Int { @holders.sum(holder => holder.shares) 
 pub fn Terms.holders_shares(self) -> Integer {
   claim result.value() == @holders.sum(holder => holder.shares) and result.value() > 0
 
-  proof @has_holders()
   fraction.total(@holders, holder => Integer.from_int(holder.shares))
 }
 
-pub proof fn Terms.has_holders(self) {
-  claim @existing() > @unused_pool
-
-  holders_have_shares(@holders)
-}
-
-proof fn holders_have_shares(holders: [Holder]) {
-  claim holders.sum(holder => holder.shares) >= holders.size
-}
+pub proof fn Terms.has_holders(self) { claim @existing() > @unused_pool }
 
 // Reading is strict, because skipping a misspelled "cap" would quietly give the wrong price.
 pub fn parse(source: [u8]) -> Terms { json.decode_strict<Terms>(source) }

@@ -56,7 +56,6 @@ proof fn notes_follow_split(
         split.left_over(),
       )
   } by {
-    prove is_read_from_split(notes[i], terms, split, i)
     price_follows_split(terms, split, existing, price, notes[i], i)
     shares_follow_split(terms, split, existing, price, notes[i], i)
   }
@@ -139,7 +138,6 @@ proof fn price_follows_split(
   spec paid = note.part_paid()
   term_gives_slices(note, slices, post_money, split)
   discount_buys_no_more(note, slices, post_money, split, existing, price)
-  mul_monotonic(paid, hundred_percent, slices * existing * cents)
   if note.cap is some(cap) {
     fraction.same_sign(
       cents * paid * (covered * existing) - cap.units * left_over * (shares * hundred_percent),
@@ -150,10 +148,6 @@ proof fn price_follows_split(
     prove if converted.term is :cap(_) {
       converted.price.has_value(cap.units * left_over, covered * existing)
     }
-  }
-
-  prove if converted.term is :discount {
-    converted.price.has_value(cents * paid, shares * hundred_percent)
   }
 }
 
@@ -196,7 +190,6 @@ proof fn shares_follow_split(
   )
   if note.cap is some(cap) {
     ownership.parts_are_not_negative(terms, terms.pre_money.units, split)
-    prove covered > 0
     fraction.same_sign(
       slices * existing * (cap.units * left_over) - amount * covered * existing * left_over,
       1,
@@ -260,13 +253,9 @@ proof fn total_follows_split(
   spec outside_pool = hundred_percent - terms.pool_percent.units
   ownership.parts_are_not_negative(terms, terms.pre_money.units, split)
   if pool > 0 {
-    prove (total - 1) * outside_pool < (issued - unused) * hundred_percent
     prove (total - 1) * outside_pool * left_over < (issued - unused) * hundred_percent * left_over
     prove ((whole - split.pool.value()) * existing - unused * left_over) * hundred_percent
       <= whole * existing * outside_pool
-    prove (total - 1) * left_over * outside_pool < whole * existing * outside_pool
-  } else {
-    prove split.pool.value() * existing >= 0
   }
 }
 
@@ -287,10 +276,8 @@ proof fn no_cap_is_shortchanged(
   notes_follow_split(terms, split, existing, price, notes)
   rounded_sum(notes, split.notes, existing, left_over)
   spec before_pool = split.whole.value() - split.investor.value() - split.pool.value()
-  prove owned * left_over <= before_pool * existing
   prove every i in 0..notes.size { has_its_part_of_cap(notes[i], owned) } by {
     spec (note, slices) = (terms.notes[i], split.notes[i].value())
-    prove notes[i].note == note
     if note.cap is some(cap) {
       spec (amount, one_more) = (note.amount.units, notes[i].shares.value() + 1)
       mul_monotonic(before_pool, split.covered_by(note), amount)

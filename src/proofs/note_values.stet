@@ -21,9 +21,7 @@ proof fn stake_is_better_term(stake: Stake, common: Int, covered: Int, scale: In
 
   spec (amount, paid) = (stake.note.amount.units, stake.note.part_paid())
   spec (on_discount, on_cap) = (stake.on_discount.value() * scale, stake.on_cap.value() * covered)
-  prove on_discount * paid == amount * (common * scale) * hundred_percent
   if stake.note.cap is some(cap) {
-    prove on_cap * cap.units == amount * (common * covered)
     fraction.same_sign(
       on_cap - on_discount,
       cap.units * paid,
@@ -134,7 +132,6 @@ pub proof fn total_gives_trial(
   } by {
     spec (stake, common) = (stakes.notes[i], stakes.common.value())
     if stake.note.cap_excludes_pool {
-      prove guess.before_pool() == common * before_pool
       stake_is_better_term(stake, common, before_pool, scale)
     } else {
       stake_is_better_term(stake, common, pre_money, 1)

@@ -63,13 +63,12 @@ proof fn fixed_pool_bounds_term(
   spec lead = excluded * whole - left_out * hundred_percent
   prove covered * hundred_percent - fixed * whole == lead * post_money
   if excluded <= least_excluded(terms, note) {
-    mul_monotonic(excluded, least_excluded(terms, note), whole)
     prove lead <= 0
     conversion.more_cover_keeps_cap(note, covered, whole, fixed, hundred_percent)
   }
 
+  // The same holds the other way around.
   if excluded >= most_excluded(terms, note) {
-    mul_monotonic(most_excluded(terms, note), excluded, whole)
     prove lead >= 0
     conversion.more_cover_keeps_cap(note, fixed, hundred_percent, covered, whole)
   }
@@ -97,9 +96,6 @@ proof fn fixed_pool_bounds_switch(terms: Terms, note: Note, cap: Amount, exclude
       }
     } by {
       if keeps_promises(split, terms, pre_money) {
-        prove covered_with_fixed_pool(terms, excluded, pre_money) * note.part_paid()
-          == pre_money * slope - offset
-        mul_monotonic(pre_money, last, slope)
         fixed_pool_bounds_term(terms, note, excluded, pre_money, split)
       }
     }
@@ -114,9 +110,6 @@ proof fn fixed_pool_bounds_switch(terms: Terms, note: Note, cap: Amount, exclude
       }
     } by {
       if pre_money > last and keeps_promises(split, terms, pre_money) {
-        prove covered_with_fixed_pool(terms, excluded, pre_money) * note.part_paid()
-          == pre_money * slope - offset
-        mul_monotonic(last + 1, pre_money, slope)
         fixed_pool_bounds_term(terms, note, excluded, pre_money, split)
       }
     }
@@ -193,8 +186,6 @@ proof fn held_terms_show_side(
   spec pool_at_tie = valuation * paid - cap.units * hundred_percent
   spec tied = solver.stakes.trial(valuation, pool_at_tie, paid)
   top_up.held_terms_show_excess(solver, terms, valuation, safes, new_pool, pool_at_tie, paid)
-  prove tied.has_too_much(terms) == is_on_cap
-  prove tied.before_pool() * paid == cap.units * hundred_percent * tied.scale
   if is_on_cap {
     prove every pre_money: Int {
       every split: Split {

@@ -22,12 +22,10 @@ proof fn surplus_is_larger_line(
   claim solver.surplus(terms, pre_money, safes, pool, scale)
     == max(beyond_target * weight, beyond_gap)
 
-  terms.has_holders()
   spec left_over = solver.left_over(pre_money, safes, pool, scale)
   prove solver.surplus(terms, pre_money, safes, pool, scale)
     == beyond_target * weight + max(left_over, 0) * terms.unused_pool * hundred_percent
   prove beyond_gap == beyond_target * weight + left_over * terms.unused_pool * hundred_percent
-  prove max(left_over, 0) * terms.unused_pool == max(left_over * terms.unused_pool, 0)
 }
 
 spec fn Solver.closed_per_cent(self, terms: Terms, safes: Total) -> Int {
@@ -84,8 +82,6 @@ proof fn larger_line_is_zero(
     solver.surplus(terms, pre_money, safes, gap, scale) == 0
   }
 
-  prove gap == solver.gap(terms, pre_money, safes)
-  surplus_is_larger_line(solver, terms, pre_money, safes, 0, 1)
   surplus_is_larger_line(solver, terms, pre_money, safes, target, hundred_percent)
   surplus_is_larger_line(solver, terms, pre_money, safes, gap, scale)
 }
@@ -101,8 +97,6 @@ proof fn line_rises(first: Fraction, pool: Int, scale: Int, top: Int, bottom: In
 
   claim if lead > 0 and at_first >= 0 { at_second > 0 }
   claim if lead <= 0 and at_first <= 0 { at_second <= 0 }
-
-  prove at_second * first_scale == at_first * scale + lead * bottom
 }
 
 // A pool is too much just when it's more than the one that `value_given` finds.
@@ -157,7 +151,6 @@ proof fn surplus_is_true(
   claim guess.surplus(terms) == solver.surplus(terms, pre_money, safes, pool, scale)
 
   note_values.total_gives_trial(solver.stakes, terms, safes, pre_money, pool, scale)
-  prove guess.left_over() == solver.left_over(pre_money, safes, pool, scale)
 }
 
 // One step of `value`. The SAFEs were added up for a pool that wasn't too much, and `found` is the
@@ -197,12 +190,10 @@ proof fn step_is_safe(
     solver.left_over(pre_money, safes, pool, scale),
     solver.left_over(pre_money, next, pool, scale),
   )
-  prove after <= before
   mul_monotonic(max(after, 0), max(before, 0), terms.unused_pool)
   prove solver.surplus(terms, pre_money, next, pool, scale)
     <= solver.surplus(terms, pre_money, safes, pool, scale)
   if next.on_cap.value() >= safes.on_cap.value() {
-    prove covered * last_scale <= last_covered * scale
     steeper_stays_below(
       next.on_discount.value() - safes.on_discount.value(),
       next.on_cap.value() - safes.on_cap.value(),
@@ -211,7 +202,6 @@ proof fn step_is_safe(
       covered,
       scale,
     )
-    prove after == before
   }
 }
 
@@ -226,10 +216,6 @@ proof fn steeper_stays_below(
   require slope >= 0, high_scale > 0, low_scale > 0, low * high_scale <= high * low_scale
   require base * high_scale + slope * high <= 0
   claim base * low_scale + slope * low <= 0
-
-  mul_monotonic(low * high_scale, high * low_scale, slope)
-  mul_monotonic(base * high_scale + slope * high, 0, low_scale)
-  prove (base * low_scale + slope * low) * high_scale <= 0
 }
 
 proof fn solution_tops_up(
@@ -249,7 +235,6 @@ proof fn solution_tops_up(
 
   spec guess = solver.stakes.trial(pre_money, pool, scale)
   surplus_is_true(solver, terms, pre_money, safes, pool, scale)
-  prove guess.has_enough(terms) and not guess.has_too_much(terms)
   prove every split: Split {
     if has_new_pool(split, terms, pre_money, found) {
       ownership.keeps_promises(split, terms, pre_money)

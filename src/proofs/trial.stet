@@ -69,8 +69,6 @@ proof fn surplus_scales(terms: Terms, whole: Int, pool: Int, left_over: Int, fac
   require factor > 0
   claim pool_surplus(terms, whole * factor, pool * factor, left_over * factor)
     == pool_surplus(terms, whole, pool, left_over) * factor
-
-  prove max(left_over * factor, 0) == max(left_over, 0) * factor
 }
 
 pub proof fn better_term_scales(note: Note, value: Int, scale: Int, covered: Int, factor: Int) {
@@ -91,9 +89,6 @@ proof fn scale_is_no_matter(terms: Terms, trial: Trial, factor: Int) {
   claim scaled.has_too_much(terms) == trial.has_too_much(terms)
 
   sum_scales(trial.notes, factor)
-  surplus_scales(terms, trial.whole(terms), trial.pool, trial.left_over(), factor)
-  prove scaled.left_over() == trial.left_over() * factor
-  prove scaled.whole(terms) == trial.whole(terms) * factor
   prove every i in 0..trial.notes.size {
     gets_better_term(
       terms.notes[i],
@@ -103,7 +98,6 @@ proof fn scale_is_no_matter(terms: Terms, trial: Trial, factor: Int) {
       scaled.covered_by(terms.notes[i]),
     )
   } by {
-    prove scaled.covered_by(terms.notes[i]) == trial.covered_by(terms.notes[i]) * factor
     better_term_scales(
       terms.notes[i],
       trial.notes[i],
@@ -128,12 +122,10 @@ pub proof fn split_is_trial(split: Split, terms: Terms, pre_money: Int) {
 
   sum_scales(split.notes.map(slices => slices.value()), post_money)
   surplus_scales(terms, whole, pool, split.left_over(), post_money)
-  prove trial.left_over() == split.left_over() * post_money
   prove trial.surplus(terms) == pool_surplus(terms, whole, pool, split.left_over()) * post_money
   prove every i in 0..trial.notes.size {
     gets_better_term(terms.notes[i], trial.notes[i], 1, whole, trial.covered_by(terms.notes[i]))
   } by {
-    prove trial.covered_by(terms.notes[i]) == split.covered_by(terms.notes[i]) * post_money
     slices_have_value(
       terms.notes[i],
       split.notes[i].value(),
@@ -169,10 +161,6 @@ proof fn note_keeps_order(
   spec amount = note.amount.units
   if note.cap is some(cap) and first * cap.units == amount * first_covered {
     mul_monotonic(amount * second_covered, second * cap.units, second_factor)
-    mul_monotonic(first_covered * first_factor, second_covered * second_factor, amount)
-    prove first * first_factor * cap.units <= second * second_factor * cap.units
-  } else {
-    prove 0 <= first <= second
   }
 }
 
@@ -200,7 +188,6 @@ proof fn notes_keep_order(
   require first.before_pool() * first_factor <= second.before_pool() * second_factor
   claim first.notes.sum() * first_factor <= second.notes.sum() * second_factor
 
-  mul_monotonic(first.pre_money * first_factor, second.pre_money * second_factor, first.scale)
   prove every i in 0..first.notes.size {
     first.notes[i] * first_factor <= second.notes[i] * second_factor
   } by {
@@ -223,8 +210,6 @@ proof fn notes_keep_order(
 proof fn notes_are_not_negative(terms: Terms, trial: Trial) {
   require trial.pays_notes(terms)
   claim trial.notes.sum() >= 0
-
-  prove every i in 0..trial.notes.size { trial.notes[i] >= 0 }
 }
 
 // At one valuation, the new pool decides all the rest.
@@ -241,8 +226,6 @@ pub proof fn same_pool_is_same_trial(terms: Terms, first: Trial, second: Trial) 
   scale_is_no_matter(terms, second, first.scale)
   notes_keep_order(terms, a, 1, b, 1)
   notes_keep_order(terms, b, 1, a, 1)
-  prove a.left_over() == b.left_over() and a.whole(terms) == b.whole(terms)
-  prove a.surplus(terms) == b.surplus(terms)
 }
 
 // The shares before the new pool are worth no less at a higher valuation, and no less for a smaller
@@ -279,25 +262,18 @@ proof fn grows_at_one_scale(terms: Terms, low: Trial, high: Trial) {
     spec rise = high.pre_money - low.pre_money
     spec added_room = (hundred_percent - terms.pool_percent.units) * rise * low.scale
     spec (low_notes, high_notes) = (low.notes.sum(), high.notes.sum())
-    prove rise * low.scale >= 0 and added_room >= 0
-    prove high.pool == low.pool + rise * low.scale + fall
-    prove high.surplus(terms) <= 0
     spec lost = max(low.left_over(), 0) - max(high.left_over(), 0)
     spec needed = fall * hundred_percent + added_room
     prove low.surplus(terms) - high.surplus(terms)
       == lost * hundred_percent * terms.unused_pool - needed * terms.existing()
     unused_part_is_smaller(terms, lost * hundred_percent, needed)
-    prove low.left_over() > 0 and (high_notes - low_notes) * hundred_percent > added_room
 
     // But they didn't fill the room at the lower one, and they grow no faster than the valuation.
     notes_fit(terms, low)
     notes_are_not_negative(terms, low)
-    mul_monotonic(high.before_pool(), low.before_pool(), low.pre_money)
-    mul_monotonic(low.pre_money, high.pre_money, low.before_pool())
     notes_keep_order(terms, high, low.pre_money, low, high.pre_money)
     spec rate = (hundred_percent - terms.pool_percent.units) * low.scale
     prove terms.pool_percent.units * terms.investor.amount.units * low.scale >= 0
-    prove low_notes * hundred_percent <= rate * low.pre_money
     slower_growth(
       low_notes * hundred_percent,
       high_notes * hundred_percent,
@@ -313,7 +289,6 @@ proof fn slower_growth(low: Int, high: Int, low_base: Int, high_base: Int, rate:
   claim high - low <= rate * (high_base - low_base)
 
   mul_monotonic(low, rate * low_base, high_base - low_base)
-  prove (high - low) * low_base <= rate * (high_base - low_base) * low_base
 }
 
 // The unused shares are never all of the existing ones.
@@ -323,9 +298,6 @@ proof fn unused_part_is_smaller(terms: Terms, value: Int, needed: Int) {
   require needed >= 0, lead > 0 or (lead == 0 and needed > 0)
 
   claim value > needed
-
-  terms.has_holders()
-  if value <= needed { mul_monotonic(value, needed, terms.unused_pool) }
 }
 
 // If anything is left over, it would be even if the unused shares counted for nothing.
@@ -367,9 +339,7 @@ proof fn remains_at_one_scale(terms: Terms, low: Trial, high: Trial) {
   if high.left_over() <= 0 {
     // The unused shares would count for nothing, and no note would take a larger part of the room.
     prove high.before_pool() * hundred_percent == high_room
-    mul_monotonic(low_room, low.before_pool() * hundred_percent, high_room)
     notes_keep_order(terms, high, low_room, low, high_room)
-    prove low.notes.sum() * hundred_percent * high_room < low_room * high_room
     prove high.notes.sum() * hundred_percent < high_room
   }
 }
@@ -382,11 +352,4 @@ proof fn room_grows(terms: Terms, low: Trial, high: Trial) {
     low.room(terms) > 0
   claim high.pre_money * low.room(terms) <= low.pre_money * high.room(terms)
   claim low.room(terms) <= high.room(terms)
-
-  spec fixed = terms.pool_percent.units * terms.investor.amount.units * low.scale
-  prove fixed >= 0
-  prove low.pre_money * high.room(terms) - high.pre_money * low.room(terms)
-    == fixed * (high.pre_money - low.pre_money)
-  prove high.pre_money * low.room(terms) <= low.pre_money * high.room(terms)
-  mul_monotonic(low.pre_money, high.pre_money, low.room(terms))
 }
