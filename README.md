@@ -47,14 +47,51 @@ They're JSON, from a file or standard input. This is examples/seed.json:
 ```
 
 - Amounts are dollars, with up to two decimal places. Percentages may have four.
-- `pre_money` values the existing shares, the notes and the new pool together, so neither the notes nor the pool dilutes the investor.
-- `pool_percent` is the new pool's part of the company after the round. List an older pool under `holders`. Nothing that's listed there counts toward that percentage.
+- `pre_money` values the holders' shares, any unused pool, the notes and the new pool together, so neither the notes nor the pool dilutes the investor.
+- `pool_percent` is the least part of the company that the unused pool and the new pool make up together after the round.
+- `unused_pool` is optional. It's the whole number of shares that are reserved for employees and not yet granted or promised. List granted and promised options under `holders`, where nothing counts toward the pool.
 - A note's `amount` is all that converts, so add any interest to it. `discount_percent` and `cap` are each optional, and so is `notes`.
 - A discount comes off the round's price. If a SAFE gives a "discount rate" of 85%, its `discount_percent` is 15.
-- A cap's price is the cap divided by the existing shares, all the notes' shares and the new pool. **Check this against your notes' wording.** If one leaves the new pool out, as a post-money SAFE does, give it `"cap_excludes_pool": true`. That's bad input on a note with no `cap`.
+- A cap's price is the cap divided by the holders' shares, the unused pool, all the notes' shares and the new pool. **Check this against your notes' wording.** If one leaves the new pool out, as a post-money SAFE does, give it `"cap_excludes_pool": true`. That's bad input on a note with no `cap`.
 - The notes and the investor round down to whole shares. If the company has very few shares, that can leave them well short of their percentage, or with none at all.
 
 It exits with 1 if the terms promise the whole company or more, 2 if they can't be read, and 3 if the output can't be written.
+
+## A company that already has a pool
+Give its ungranted shares as `unused_pool`, and don't list them under `holders` too. The new pool is then just what they lack of `pool_percent`, or nothing if they already reach it. They're never cut.
+
+A post-money SAFE's cap covers the old pool, but not the top-up. So enter the SAFE with its `cap` and `"cap_excludes_pool": true`, which leaves out only the new pool:
+
+```json
+{
+  "pre_money": 8000000,
+  "investor": {"name": "Fund", "amount": 2000000},
+  "pool_percent": 10,
+  "unused_pool": 400000,
+  "holders": [{"name": "Ada", "shares": 6260000}],
+  "notes": [{"name": "Safe", "amount": 500000, "cap": 5000000, "cap_excludes_pool": true}]
+}
+```
+
+```
+Price per share       $1.000000 (exactly $1)
+Pre-money valuation   $8,000,000
+Post-money valuation  $10,000,000
+Pool after the round  1,000,000 (10.0000%)
+
+Holder         Kind          Shares  Ownership
+Ada            existing   6,260,000   62.6000%
+Safe           note         740,000    7.4000%
+Fund           investor   2,000,000   20.0000%
+Unused pool    old pool     400,000    4.0000%
+Employee pool  new pool     600,000    6.0000%
+Total                    10,000,000  100.0000%
+
+Note    Amount      Price  Converts on                     Switches (pre-money)
+Safe  $500,000  $0.675676  $5,000,000 cap before new pool  to round price at $5,477,477.47 or less
+```
+
+A switch allows for the top-up at its own valuation, which may differ from the round's. Unused shares never decide whether a round is refused, and a refusal counts the whole of `pool_percent` as promised.
 
 ## Warnings
 A buyer is a note or the investor. Its loss is its amount, less its whole shares times its own exact price. If that's more than 1% of its amount, the report ends by saying so, with the loss rounded up to a cent. The round is still solved, and the exit code is 0. Give Ada 600 shares and Ben 400 in the terms above, and the last lines are:
@@ -68,17 +105,18 @@ Split the existing shares before the round to make these losses smaller.
 ## What's proved
 For any terms that were read:
 - The solver finishes without a crash, and either solves them or refuses them. So does the search for the switches. That supposes enough memory, and enough stack for the big-number library.
-- The price comes from an exact solution, in which the investor, the pool and every note get what they were promised at once. No solution gives another price.
-- Terms are refused just when that solution leaves nothing for the existing holders.
+- The price comes from an exact solution, in which the investor, the pool and every note get what they were promised at once. Its new pool is just what the unused shares lack, or nothing. No solution gives another price.
+- Terms are refused just when that solution leaves nothing for the existing holders. The number of unused shares never changes that, and a refusal is worked out from a solution of the same terms with none.
 - Each note converts on one of its own terms, and its other term wouldn't give it more shares at the final price. It's on its cap just when that price is strictly lower than its discount's, even if the whole shares tie.
 - A note's price is exactly that of the term that it's on, and never higher than the investor's.
-- Existing holders keep exactly their shares, no holding is negative, and all holdings sum to the total.
-- The notes and the investor get their part of the exact solution, rounded down, which is every whole share that their money pays for. The pool is the fewest shares that reach its percentage of the total. The total is less than one share above the exact one, if it's above it at all.
-- Solve the round at any other valuation, and a note is on its discount up to its switch, and on its cap above it. Only a note with no cap has no switch.
+- To within a share, a note with a cap owns at least its amount's part of that cap, among the holders, the unused pool and the notes.
+- Existing holders and the unused pool keep exactly their shares, no holding is negative, and all holdings sum to the total.
+- The notes and the investor get their part of the exact solution, rounded down, which is every whole share that their money pays for. The new pool is the fewest shares, perhaps 0, that bring it and the unused pool to their percentage of the total. The total is less than one share above the exact one, if it's above it at all.
+- Solve the round at any other valuation, and a note is on its discount up to its switch, and on its cap above it, whether or not the pool needs a top-up there. Only a note with no cap has no switch.
 - A round that works at one valuation works at every higher one. If a switch is marked as refused, the round is refused there and below. If it isn't, the round is solved there and above.
 
 Of the report, these are proved before its numbers are turned into text:
-- Each holder, each note, the investor and the pool have one row, in order, with their own name and shares. Those rows sum to the total.
+- Each holder, each note, the investor, any unused pool and the new pool have one row, in order, with their own name and shares. Those rows sum to the total.
 - The switch that's described for a note is that note's own, and the round's valuation is on the side of it that the note's term says.
 - The buyers to warn of are just those who lose more than 1% of their money, in the order of the holdings. That includes every buyer who gets no shares. If there are any, the report ends with their warnings.
 - A buyer's loss is rounded up to the fewest whole cents that would make it up.
@@ -97,6 +135,8 @@ Each note is checked as it's read, so one with `cap_excludes_pool` set and no `c
 
 ## What's only tested
 - Opening the right file, and turning its JSON into terms or a complaint. So is exit code 2 for a wrong option or a file that won't open.
-- The report's text: which figure goes in which column, how prices and percentages are rounded, the words for a term, a switch and a warning, and a refusal's breakdown. The tests read generated reports back, and compare every figure with a slow model that tries every combination of the notes' choices. They do so again at a printed switch, and a cent above it. The model's rounds have up to five notes.
+- The report's text: which figure goes in which column, how prices and percentages are rounded, the summary's line for the two pools, the words for a term, a switch and a warning, and a refusal's breakdown. The tests read generated reports back, and compare every figure with a slow model that tries every combination of the notes' choices, with a top-up and without. They do so again at a printed switch, and a cent above it. The model's rounds have up to five notes.
+- That a switch which is marked as refused with no unused pool is the same with one.
+- That a round with an unused pool and 200 post-money SAFEs, all with different caps, is answered within five seconds. Each note's shares, term and switch are checked in that round.
 - That each buyer to warn of gets one line, that its name is shown as in the tables, and that the text above the warnings is unchanged.
 - That the whole command finishes without a crash on damaged input, and on a round of 100,000 holders and 2,000 notes. Every holder's shares and every note's row are checked in that round, and so is every warning when it's given just one existing share.
