@@ -113,9 +113,3 @@ pub proof fn same_sign(a: Int, a_factor: Int, b: Int, b_factor: Int) {
   require a_factor > 0, b_factor > 0, a * a_factor == b * b_factor
   claim (a > 0) == (b > 0) and (a < 0) == (b < 0)
 }
-
-// A fraction that equals `a / b` also equals `c / d`, if those two are equal.
-pub proof fn has_equal_value(fraction: Fraction, a: Int, b: Int, c: Int, d: Int) {
-  require fraction.has_value(a, b), a > 0, a * d == c * b
-  claim fraction.has_value(c, d)
-}
