@@ -1,4 +1,6 @@
 // How numbers are written in the report. Rounding here is only for display.
+//
+// A plain figure has the report's digits with no $, % or commas, for a spreadsheet.
 import big { Integer }
 import ./fraction { Fraction }
 import ./terms { Amount }
@@ -13,19 +15,28 @@ pub fn shares(count: Integer) -> Text { count.decimal().with_commas() }
 pub fn dollars(cents: Integer) -> Text {
   proved require cents.value() >= 0
 
-  "${with_point(cents, 2).trim_suffix(".00")}"
+  "${with_point(cents, 2).with_commas().trim_suffix(".00")}"
 }
 
 pub fn amount(money: Amount) -> Text { dollars(Integer.from_int(money.units)) }
+
+// It has two places even if there are no cents.
+pub fn plain_amount(money: Amount) -> Text { with_point(Integer.from_int(money.units), 2) }
 
 // Writes a price in cents as dollars.
 pub fn price(cents: Fraction) -> Text {
   require cents.numerator.sign() > 0
 
+  "${plain_price(cents).with_commas()}"
+}
+
+pub fn plain_price(cents: Fraction) -> Text {
+  require cents.numerator.sign() > 0
+
   value = in_dollars(cents)
   var places: Size = price_digits
   while shifted(value, places).decimal().size < price_digits { places += 1 }
-  "${with_point(shifted(value, places), places)}"
+  with_point(shifted(value, places), places)
 }
 
 // Writes a price in cents as a fraction of dollars, in lowest terms.
@@ -38,7 +49,13 @@ pub fn exact_price(cents: Fraction) -> Text {
 pub fn percent(part: Integer, whole: Integer) -> Text {
   proved require part.value() >= 0, whole.value() > 0
 
-  "{with_point(shifted(Fraction(part.mul_int(100), whole), percent_places), percent_places)}%"
+  "{plain_percent(part, whole).with_commas()}%"
+}
+
+pub fn plain_percent(part: Integer, whole: Integer) -> Text {
+  proved require part.value() >= 0, whole.value() > 0
+
+  with_point(shifted(Fraction(part.mul_int(100), whole), percent_places), percent_places)
 }
 
 fn in_dollars(cents: Fraction) -> Fraction {
@@ -58,5 +75,5 @@ fn with_point(number: Integer, places: Size) -> Text {
 
   digits = number.decimal().pad_start(places + 1, '0')
   point = digits.size - places
-  "{digits[..point].with_commas()}.{digits[point..]}"
+  "{digits[..point]}.{digits[point..]}"
 }
