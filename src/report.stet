@@ -4,21 +4,24 @@ import unicode
 import ./cap_table { CapTable, ConvertedNote }
 import ./conversion { Term }
 import ./figures
-import ./fraction
+import ./fraction { Fraction }
 import ./ownership { Split }
 import ./rounding { Buyer }
 import ./switching { Switch }
-import ./terms { Note, Terms }
+import ./terms { Amount, Note, Terms }
 
-table Kind | label: Str {
-  existing | "existing"
-  note     | "note"
-  investor | "investor"
-  old_pool | "old pool"
-  pool     | "new pool"
+pub table Kind | label: Str {
+  existing     | "existing"
+  note         | "note"
+  investor     | "investor"
+  old_pool     | "old pool"
+  pool         | "new pool"
 }
 
-data Holding { name: Str, kind: Kind, shares: Integer }
+pub data Holding { name: Str, kind: Kind, shares: Integer, payment: Payment? = none }
+
+// A buyer's money, and its exact price in cents. That's borrowed, since it can be very long.
+pub data Payment { amount: Amount, price: read Fraction }
 
 // What the report needs of the table, all of which `settle` claims.
 pub spec fn is_table_for(terms: Terms, settled: CapTable) -> Bool {
@@ -94,7 +97,7 @@ spec fn Holding.shows(self, name: Str, kind: Kind, shares: Int) -> Bool {
   @name == name and @kind == kind and @shares.value() == shares
 }
 
-fn holdings(terms: Terms, settled: CapTable) -> List<Holding> {
+pub fn holdings(terms: Terms, settled: CapTable) -> List<Holding> {
   proved require is_table_for(terms, settled)
 
   // Everyone has one row, in the order given, with their own name and shares.
@@ -130,11 +133,18 @@ fn holdings(terms: Terms, settled: CapTable) -> List<Holding> {
     name: converted.note.name,
     kind: :note,
     shares: converted.shares,
+    payment: Payment { amount: converted.note.amount, price: converted.price },
   }))
 
   // And now the notes' rows.
   prove rows.sum(row => row.shares.value()) == held + settled.notes.sum(note => note.shares.value())
-  rows.push(Holding { name: terms.investor.name, kind: :investor, shares: settled.investor })
+  rows.push(Holding {
+    name: terms.investor.name,
+    kind: :investor,
+    shares: settled.investor,
+    payment: Payment { amount: terms.investor.amount, price: settled.price },
+  })
+
   if settled.unused_pool > 0 {
     unused = Integer.from_int(settled.unused_pool)
     rows.push(Holding { name: "Unused pool", kind: :old_pool, shares: unused })

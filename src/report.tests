@@ -1,7 +1,9 @@
 // These tests read the report's text back, as the founder would, and hold each figure in it against
-// the model.
+// the model. Then they hold the CSV against the report.
+import csv
 import ./model { Choice, Outcome, Ratio, exactly, whole }
 import ./samples { Sketch, cents, dollar_round }
+import ./spreadsheet
 import ./terms { Amount, Dollars, Holder, Investor }
 
 // The cells of each line. Columns are at least two spaces apart.
@@ -182,6 +184,40 @@ fn expect_refusal(text: Str, terms: Terms) {
   expect_percent(between(text, "pool ", ")"), parts.pool)
 }
 
+fn without_signs(figure: Str) -> Text { figure.replace("$", "").replace("%", "").replace(",", "") }
+
+// The amount and price cells for a buyer, from the report's words for them.
+fn payment_cells(amount: Str, price: Str) -> List<Text> {
+  [without_signs(amount) + if amount.contains(".") { "" } else { ".00" }, without_signs(price)]
+}
+
+fn expect_same_in_csv(text: Str, terms: Terms, tables: [List<List<Str>>]) {
+  (holdings, total_row) = (tables[1][1..tables[1].size - 1], tables[1][tables[1].size - 1])
+  rows = csv.rows(text, ',')
+  expect rows.size == holdings.size + 1
+  expect rows[0] == ["holder", "kind", "shares", "percent", "amount", "price"]
+
+  var sum = Integer.from_int(0)
+  for at, holding in holdings {
+    payment: List<Text> = match holding[1] {
+      "note" => {
+        conversion = tables[2][1 + at - terms.holders.size]
+        payment_cells(conversion[1], conversion[2])
+      }
+      "investor" => payment_cells(figures.amount(terms.investor.amount), tables[0][0][1].cut(' ').0)
+      else => ["", ""]
+    }
+
+    row = rows[at + 1]
+    expect row[..4]
+      == [holding[0], holding[1], without_signs(holding[2]), without_signs(holding[3])]
+    expect row[4..] == payment
+    sum = sum.add(read_shares(row[2]))
+  }
+
+  expect sum == read_shares(total_row[1])
+}
+
 // Returns the switches that were printed.
 fn expect_true_report(terms: Terms) -> List<Integer> {
   solution = model.solve(terms, cents(terms.pre_money))
@@ -199,6 +235,7 @@ fn expect_true_report(terms: Terms) -> List<Integer> {
   expect_summary(tables[0], terms, exact.price)
   expect_holdings(tables[1], terms, exact)
   if terms.unused_pool > 0 { expect_pool_line(tables[0][3], tables[1]) }
+  expect_same_in_csv(spreadsheet.holdings_csv(terms, settled), terms, tables)
   if terms.notes.is_empty() { return [] }
 
   var switches = List<Integer>()

@@ -1,0 +1,35 @@
+// The report's holdings as one CSV table, for a spreadsheet.
+import big { Integer }
+import unicode
+import ./cap_table { CapTable }
+import ./figures
+import ./report { Holding }
+import ./terms { Terms }
+
+pub fn holdings_csv(terms: Terms, settled: CapTable) -> Text {
+  proved require report.is_table_for(terms, settled)
+
+  var text = "holder,kind,shares,percent,amount,price\n"
+  for holding in report.holdings(terms, settled) { text.add(line(holding, settled.total)) }
+  text
+}
+
+fn line(holding: Holding, total: Integer) -> Text {
+  proved require holding.shares.value() >= 0, total.value() > 0
+
+  name = quoted_if_needed(as_in_report(holding.name))
+  percent = figures.plain_percent(holding.shares, total)
+  amount = holding.payment.map(payment => figures.plain_amount(payment.amount)) else ""
+  price = holding.payment.map(payment => figures.plain_price(payment.price)) else ""
+  "{name},{holding.kind.label},{holding.shares},{percent},{amount},{price}\n"
+}
+
+// As a table of one cell, a name has its control characters replaced just as in the report. So it
+// can't break a line.
+fn as_in_report(name: Str) -> Text { unicode.format_table([[name]], []).trim_suffix("\n") }
+
+// The library's writer isn't used, since it would also quote a name that begins with U+FEFF.
+fn quoted_if_needed(cell: Str) -> Text {
+  if not cell.has(',') and not cell.has('"') { return cell }
+  "\"" + cell.replace("\"", "\"\"") + "\""
+}

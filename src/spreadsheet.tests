@@ -1,0 +1,75 @@
+// These tests are about names. The figures are held against the report's in report.tests.
+import csv
+import ./samples { dollar_round }
+import ./terms { Holder, Investor, Name, Note }
+
+// Both holders, both notes and the investor get the name.
+fn round_with_name(name: Name) -> Terms {
+  Terms {
+    ..dollar_round,
+    investor: Investor { ..dollar_round.investor, name },
+    holders: dollar_round.holders.map(holder => Holder { ..holder, name }),
+    notes: dollar_round.notes.map(note => Note { ..note, name }),
+  }
+}
+
+fn csv_for(terms: Terms) -> Text { holdings_csv(terms, cap_table.settle(terms)) }
+
+test "a name is quoted just when it has a comma or a double quote" {
+  (name, cell) = each(
+    ("Fund II, L.P.", `"Fund II, L.P."`),
+    (`Robert "Bob" Lee`, `"Robert ""Bob"" Lee"`),
+    (`"`, `""""`),
+    (`a","b`, `"a"",""b"`),
+    ("O'Neil & Sons; 100% $", "O'Neil & Sons; 100% $"),
+    (" 山田  Zoë ", " 山田  Zoë "),
+    ("\u{feff}Ada", "\u{feff}Ada"),
+    ("=1+1", "=1+1"),
+    ("Joe\r\nTotal\t", "Joe\u{fffd}\u{fffd}Total\u{fffd}"),
+    ("Joe,\nTotal", "\"Joe,\u{fffd}Total\""),
+    ("J\u{200e}oe\u{202e}", "Joe\u{fffd}"),
+  )
+  expect csv_for(round_with_name(name)).split('\n').get(1) == "{cell},existing,3000000,30.0000,,"
+}
+
+// The library's strict reader stands in for a spreadsheet.
+fn expect_name_stays_in_its_cell(name: Name) {
+  terms = round_with_name(name)
+  text = csv_for(terms)
+  expect text.count("\n") == 7 and text.ends_with("\n")
+  expect text.chars.all(char => char == '\n' or not char.is_unsafe_to_print())
+
+  rows = csv.rows(text, ',')
+  expect rows.size == 7 and rows.all(row => row.size == 6)
+  expect rows.map(row => row[1..].join(","))
+    == csv.rows(csv_for(dollar_round), ',').map(row => row[1..].join(","))
+
+  // In the report, only padding comes between the name and the kind.
+  report_lines = report.solved(terms, cap_table.settle(terms)).lines()
+  for at, row in rows[1..6] {
+    expect report_lines[5 + at].strip_prefix(row[0]) is some(rest)
+      and rest.trim_start().starts_with(row[1])
+  }
+}
+
+test "whatever the name, each holding is one row of six cells, named as in the report" (
+  name: Name,
+) {
+  expect_name_stays_in_its_cell(name)
+}
+
+test "so it is with every short run of the characters that matter to a reader" {
+  awkward = ["", ",", "\"", "\n", "\r", " ", "\\", "\u{200e}"]
+  (first, second, last) = (each(awkward), each(awkward), each(awkward))
+  expect_name_stays_in_its_cell("{first}{second}A{last}")
+}
+
+test "and with every character there is" {
+  first = each(0..=16) * 0x10000
+  var name = "A"
+  for code in first..first + 0x10000 {
+    if Char.of(u32(code)) is some(char) { name.push_char(char) }
+  }
+
+  expect_name_stays_in_its_cell(name)
+}
