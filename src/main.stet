@@ -1,4 +1,4 @@
-// round [FILE]
+// round [--csv] [FILE]
 //
 // Reads a funding round's terms from the file, or from standard input, and prints the solution.
 must only panic explicitly
@@ -8,9 +8,11 @@ import io
 import json
 import scan
 import system
-import ./cap_table
+import ./cap_table { CapTable }
 import ./report
-import ./terms
+import ./rounding
+import ./spreadsheet
+import ./terms { Terms }
 
 // Solves a funding round's share price, with converting notes and a new employee pool.
 // Reads the terms as JSON, from FILE or standard input:
@@ -24,7 +26,10 @@ import ./terms
 //
 // unused_pool is optional: the shares that are reserved for employees and not yet
 // granted or promised. The new pool tops them up to pool_percent.
-data Options { file: cli.FileOrDash? }
+data Options {
+  file: cli.FileOrDash?,
+  csv: Bool,  // print just the holdings, as CSV, with any warnings on standard error
+}
 
 Options is cli.Cli { file as "FILE" }
 
@@ -52,6 +57,12 @@ fn describe_mistake(mistake: json.Error, source: [u8]) -> Text {
   "{mistake}"
 }
 
+// The CSV has standard output to itself, but a buyer's loss still mustn't go unmentioned.
+fn warn_on_stderr(round: Terms, settled: CapTable) {
+  warned_of = rounding.buyers_to_warn_of(round, settled)
+  if not warned_of.is_empty() { io.print_error(report.warnings(warned_of).trim_suffix("\n")) }
+}
+
 fn main() -> u8 {
   // The input is parsed just as it was read, and any terms that parse are settled, unchanged.
   claim before terms.parse(bytes) { io.Reader.read_all returned bytes }
@@ -59,12 +70,23 @@ fn main() -> u8 {
   claim after io.Reader.read_all(_, _) returned _ { terms.parse called }
   claim after terms.parse(_) returned _ { cap_table.settle called }
 
-  // The only report that's written is that of the terms that were read, as they were settled.
+  // What's written is the CSV if that was asked for, and otherwise the report. Either is that of
+  // the terms that were read, as they were settled.
   claim before io.write_stdout(written) {
-    any report.solved(given, answer) returned text {
-      written == text.bytes
-        and terms.parse returned given
-        and cap_table.settle(given) returned answer
+    any cli.read<Options> returned asked {
+      if asked.csv {
+        any spreadsheet.holdings_csv(given, answer) returned text {
+          written == text.bytes
+            and terms.parse returned given
+            and cap_table.settle(given) returned answer
+        }
+      } else {
+        any report.solved(given, answer) returned text {
+          written == text.bytes
+            and terms.parse returned given
+            and cap_table.settle(given) returned answer
+        }
+      }
     }
   }
 
@@ -73,7 +95,7 @@ fn main() -> u8 {
   claim never uses Stdout except [io.write_stdout, cli.read, cli.report]
 
   // A script can tell from the exit code whether the terms were unreadable, the round was refused,
-  // or its report was written.
+  // or its report or CSV was written.
   claim if io.Reader.read_all failed _ or terms.parse failed _ { result == 2 }
   claim if cap_table.settle failed _ { result == 1 and io.write_stdout never called }
   claim if cap_table.settle returned _ {
@@ -90,9 +112,17 @@ fn main() -> u8 {
     return complain(:refused, report.refusal(round, e.split))
   }
 
-  io.write_stdout(report.solved(round, settled)) catch e {
+  output = if options.csv {
+    spreadsheet.holdings_csv(round, settled)
+  } else {
+    report.solved(round, settled)
+  }
+
+  io.write_stdout(output) catch e {
     return complain(:lost_output, "the output is incomplete: {e}")
   }
+
+  if options.csv { warn_on_stderr(round, settled) }
 
   0
 }

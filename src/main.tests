@@ -1,7 +1,7 @@
 // These tests run the real main on a simulated machine.
 import server/scenarios { CommandResult, run_command }
 import ./samples { dollar_round, seed_round, seed_with_shares }
-import ./terms { Amount, Holder, Investor, Note, Terms, UnusedShares }
+import ./terms { Amount, Holder, Investor, Name, Note, Terms, UnusedShares }
 
 fn with_tool(scene: fn()) {
   scenarios.run(main, autostart: false, files: [("terms.json", json.encode(dollar_round))], scene)
@@ -488,4 +488,190 @@ test "damaged terms give a report or a complaint, and never both" (position: u16
     expect run.stderr.is_empty() == (run.exit_code == 0)
     expect run.stdout.is_empty() == (run.exit_code != 0)
   })
+}
+
+fn expect_csv(round: Terms, stdout: Str, stderr: Str = "") {
+  with_tool(() => {
+    expect run_command("--csv", input: json.encode(round)) == CommandResult { stdout, stderr }
+  })
+}
+
+test "--csv prints the holdings and nothing else" with scenarios {
+  expected = """
+    holder,kind,shares,percent,amount,price
+    Ada,existing,5000000,33.1494,,
+    Ben,existing,4000000,26.5195,,
+    Angel,note,1206659,8.0000,500000.00,0.414367
+    Bridge,note,295749,1.9608,250000.00,0.845309
+    Uncle Joe,note,55863,0.3704,50000.00,0.895033
+    Birch Capital,investor,3016649,20.0000,3000000.00,0.994481
+    Employee pool,new pool,1508325,10.0000,,
+
+    """
+  expect_csv(seed_round, expected)
+}
+
+test "--csv may come before or after the file's name" with scenarios {
+  round = Terms {
+    ..dollar_round,
+    investor: Investor { name: "Fund II, L.P.", amount: 2_000_000 },
+    unused_pool: 400_000,
+    holders: [Holder { name: "Ada", shares: 6_260_000 }],
+    notes: [Note { name: "Safe", amount: 500_000, cap: 5_000_000, cap_excludes_pool: true }],
+  }
+
+  expected = """
+    holder,kind,shares,percent,amount,price
+    Ada,existing,6260000,62.6000,,
+    Safe,note,740000,7.4000,500000.00,0.675676
+    "Fund II, L.P.",investor,2000000,20.0000,2000000.00,1.000000
+    Unused pool,old pool,400000,4.0000,,
+    Employee pool,new pool,600000,6.0000,,
+
+    """
+  with_tool(() => {
+    scenarios.write_file("safe.json", json.encode(round))
+    expect run_command(each("safe.json --csv", "--csv safe.json"))
+      == CommandResult { stdout: expected }
+  })
+}
+
+test "the CSV quotes the names that need it, and keeps repeated ones apart" with scenarios {
+  round = Terms {
+    pre_money: 9_000_000,
+    investor: Investor { name: "Zoë Müller", amount: 1_000_000.5 },
+    pool_percent: 12.5,
+    holders: [
+      Holder { name: "Zoë Müller", shares: 4_000_000 },
+      Holder { name: `Robert "Bob" Lee, Jr.`, shares: 3_000_000 },
+      Holder { name: `"Q"`, shares: 250_000 },
+      Holder { name: "O'Neil & Sons; 100% $", shares: 1_000 },
+    ],
+    notes: [
+      Note { name: "Acme, Inc.", amount: 104_166.67, discount_percent: 20 },
+      Note { name: "Acme, Inc.", amount: 75_000.1, cap: 4_000_000 },
+    ],
+  }
+
+  expected = """
+    holder,kind,shares,percent,amount,price
+    Zoë Müller,existing,4000000,41.1035,,
+    "Robert ""Bob"" Lee, Jr.",existing,3000000,30.8276,,
+    \"\"\"Q\"\"\",existing,250000,2.5690,,
+    O'Neil & Sons; 100% $,existing,1000,0.0103,,
+    "Acme, Inc.",note,126712,1.3021,104166.67,0.822070
+    "Acme, Inc.",note,164219,1.6875,75000.10,0.456706
+    Zoë Müller,investor,973153,10.0000,1000000.50,1.027588
+    Employee pool,new pool,1216441,12.5000,,
+
+    """
+  expect_csv(round, expected)
+}
+
+test "a large price has no commas in the CSV" with scenarios {
+  round = Terms {
+    pre_money: 90_000_000,
+    investor: Investor { name: "Growth", amount: 10_000_000 },
+    pool_percent: 5,
+    unused_pool: 12_000,
+    holders: [Holder { name: "Founders", shares: 58_000 }],
+  }
+
+  expected = """
+    holder,kind,shares,percent,amount,price
+    Founders,existing,58000,74.5722,,
+    Growth,investor,7777,9.9991,10000000.00,1285.714286
+    Unused pool,old pool,12000,15.4287,,
+    Employee pool,new pool,0,0.0000,,
+
+    """
+  expect_csv(round, expected)
+}
+
+test "a tiny price keeps its six digits in the CSV" with scenarios {
+  round = Terms {
+    pre_money: 400_000,
+    investor: Investor { name: "Fund", amount: 100_000 },
+    pool_percent: 0,
+    holders: [Holder { name: "Ada", shares: 9_000_000_000 }],
+    notes: [
+      Note { name: "Early", amount: 10_000, cap: 100_000 },
+      Note { name: "Late", amount: 5_000 },
+    ],
+  }
+
+  expected = """
+    holder,kind,shares,percent,amount,price
+    Ada,existing,9000000000,71.0000,,
+    Early,note,1014084507,8.0000,10000.00,0.00000986111
+    Late,note,126760563,1.0000,5000.00,0.0000394444
+    Fund,investor,2535211267,20.0000,100000.00,0.0000394444
+    Employee pool,new pool,0,0.0000,,
+
+    """
+  expect_csv(round, expected)
+}
+
+test "with --csv, the warnings go to standard error" with scenarios {
+  table = """
+    holder,kind,shares,percent,amount,price
+    Ada,existing,60,36.1446,,
+    Ben,existing,40,24.0964,,
+    Angel,note,13,7.8313,500000.00,37293.028322
+    Bridge,note,3,1.8072,250000.00,76077.777778
+    Uncle Joe,note,0,0.0000,50000.00,80552.941176
+    Birch Capital,investor,33,19.8795,3000000.00,89503.267974
+    Employee pool,new pool,17,10.2410,,
+
+    """
+  warnings = """
+    Warning: Angel loses $15,190.64 of $500,000 to rounding.
+    Warning: Bridge loses $21,766.67 of $250,000 to rounding.
+    Warning: Uncle Joe loses $50,000 of $50,000 to rounding.
+    Warning: Birch Capital loses $46,392.16 of $3,000,000 to rounding.
+    Split the existing shares before the round to make these losses smaller.
+
+    """
+  expect_csv(seed_with_shares(60, 40), table, warnings)
+}
+
+test "they're just the report's warnings, whatever the name" (name: Name, shares: u16)
+    with scenarios {
+  round = seed_with_shares(Int(shares) + 1, 1)
+  input = json.encode(Terms { ..round, investor: Investor { ..round.investor, name } })
+  with_tool(() => {
+    // The summary and the two tables come first.
+    warnings = run_command("", input: input).stdout.split_text("\n\n").get(3) else ""
+    run = run_command("--csv", input: input)
+    expect run.exit_code == 0 and run.stderr == warnings
+  })
+}
+
+test "with --csv, refused terms and bad input get the same complaint and no table" with scenarios {
+  overpromised = Terms {
+    pre_money: 1_000_000,
+    investor: Investor { name: "Fund", amount: 1_000_000 },
+    pool_percent: 50,
+    holders: [Holder { name: "Ada", shares: 1_000_000 }],
+  }
+
+  forgotten_cap = json.encode(Terms {
+    ..seed_round,
+    notes: [Note { name: "Safe", amount: 500_000 }],
+  }).replace(`"cap_excludes_pool":false`, `"cap_excludes_pool":true`)
+
+  (input, exit_code, word) = each(
+    (json.encode(overpromised), 1, "promise"),
+    (forgotten_cap, 2, "cap_excludes_pool"),
+    ("\{x}", 2, "valid JSON"),
+  )
+  with_tool(() => {
+    run = run_command("--csv", input: input)
+    expect run == run_command("", input: input)
+    expect run.exit_code == exit_code and run.stdout == "" and run.stderr.contains(word)
+  })
+}
+
+test "the help shows --csv" with scenarios {
+  with_tool(() => { expect run_command("--help").stdout.contains("--csv") })
 }

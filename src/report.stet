@@ -216,7 +216,7 @@ fn describe_switch(terms: Terms, converted: ConvertedNote, found: Switch?) -> Te
   "to {other_term} at {valuation} or less{warning}"
 }
 
-fn warnings(buyers: [Buyer]) -> Text {
+pub fn warnings(buyers: [Buyer]) -> Text {
   proved require buyers.size > 0, every buyer in buyers { buyer.loses_over_one_percent() }
 
   // As a table of one column, they show a name's control characters just as the other tables do.
