@@ -47,10 +47,27 @@ tr -d ',$' < out | awk '
   }
   END { exit right != 2000 }'
 
+# The CSV has each of the report's holdings, and each buyer's money and price.
+"$PROGRAM" terms.json --csv > table.csv
+tr -d ',$%' < out | awk '
+  /^Price per share/ { round_price = $4 }
+  $2 == "existing" || $2 == "note" || $2 == "investor" {
+    name[++rows] = $1
+    row[rows] = $1 "," $2 "," $3 "," $4
+  }
+  /^Employee pool/ { row[++rows] = "Employee pool,new pool," $5 "," $6 }
+  / to (cap|discount) / { payment[$1] = $2 ".00," $3 }
+  END {
+    payment["Fund"] = "123456789.01," round_price
+    print "holder,kind,shares,percent,amount,price"
+    for (i = 1; i <= rows; i++) print row[i] "," (name[i] in payment ? payment[name[i]] : ",")
+  }' | cmp - table.csv
+
 # That round has too many shares for a warning. With only one, no buyer can afford a share, so each
 # is said to lose its whole amount.
 if grep '^Warning' out; then exit 1; fi
-grep -v '^,{"name": "h' terms.json | "$PROGRAM" > out
+grep -v '^,{"name": "h' terms.json > one_share.json
+"$PROGRAM" one_share.json > out
 
 tr -d ',$' < out | awk '
   /^Warning/ {
@@ -61,3 +78,7 @@ tr -d ',$' < out | awk '
     else print "wrong: " $0
   }
   END { exit !(warnings == 2001 && right == 2001) }'
+
+# With --csv, all of those warnings and their closing line go to standard error.
+"$PROGRAM" --csv one_share.json > table.csv 2> warnings
+tail -n 2002 out | cmp - warnings
