@@ -59,6 +59,12 @@ fn describe_mistake(mistake: json.Error, source: [u8]) -> Text {
 
 // The CSV has standard output to itself, but a buyer's loss still mustn't go unmentioned.
 fn warn_on_stderr(round: Terms, settled: CapTable) {
+  claim io.print_error.calls.size
+    == if rounding.buyers_to_warn_of(round, settled).is_empty() { 0 } else { 1 }
+  claim before io.print_error(printed) {
+    printed == report.warnings(rounding.buyers_to_warn_of(round, settled)).trim_suffix("\n")
+  }
+
   warned_of = rounding.buyers_to_warn_of(round, settled)
   if not warned_of.is_empty() { io.print_error(report.warnings(warned_of).trim_suffix("\n")) }
 }
@@ -88,6 +94,11 @@ fn main() -> u8 {
         }
       }
     }
+  }
+
+  // Nobody is handed a CSV without its round's warnings.
+  claim after spreadsheet.holdings_csv(given, answer) returned _ {
+    warn_on_stderr(given, answer) called or io.write_stdout failed _
   }
 
   // Nothing else goes to standard output, apart from the help.

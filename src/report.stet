@@ -97,6 +97,15 @@ spec fn Holding.shows(self, name: Str, kind: Kind, shares: Int) -> Bool {
   @name == name and @kind == kind and @shares.value() == shares
 }
 
+spec fn Holding.pays(self, amount: Amount, price: Fraction) -> Bool {
+  @payment is some(payment) and payment.amount == amount and payment.price == price
+}
+
+// Nobody owes shares, and no share is free.
+pub spec fn Holding.is_sound(self) -> Bool {
+  @shares.value() >= 0 and (if @payment is some(payment) { payment.price.numerator.value() > 0 })
+}
+
 pub fn holdings(terms: Terms, settled: CapTable) -> List<Holding> {
   proved require is_table_for(terms, settled)
 
@@ -117,7 +126,15 @@ pub fn holdings(terms: Terms, settled: CapTable) -> List<Holding> {
 
   claim result[pool_row].shows("Employee pool", :pool, settled.pool.value())
 
-  claim every row in result { row.shares.value() >= 0 }
+  // Each buyer's row has its own money and price, and no other row has any.
+  claim every i, note in terms.notes {
+    result[first_note + i].pays(note.amount, settled.notes[i].price)
+  }
+
+  claim result[investor_row].pays(terms.investor.amount, settled.price)
+  claim every row in result { (row.payment is not none) == (row.kind is :note | :investor) }
+
+  claim every row in result { row.is_sound() }
   claim result.sum(row => row.shares.value()) == settled.total.value()
 
   var rows = settled.holders.map(holder => Holding {

@@ -6,16 +6,23 @@ import ./figures
 import ./report { Holding }
 import ./terms { Terms }
 
+const header = "holder,kind,shares,percent,amount,price\n"
+
 pub fn holdings_csv(terms: Terms, settled: CapTable) -> Text {
   proved require report.is_table_for(terms, settled)
 
-  var text = "holder,kind,shares,percent,amount,price\n"
+  // After the header, each of the report's holdings has one line, in order, and there's no other.
+  claim result.bytes
+    == header.bytes
+      + report.holdings(terms, settled).flat_map(holding => line(holding, settled.total).bytes)
+
+  var text: Text = header
   for holding in report.holdings(terms, settled) { text.add(line(holding, settled.total)) }
   text
 }
 
 fn line(holding: Holding, total: Integer) -> Text {
-  proved require holding.shares.value() >= 0, total.value() > 0
+  proved require holding.is_sound(), total.value() > 0
 
   name = quoted_if_needed(as_in_report(holding.name))
   percent = figures.plain_percent(holding.shares, total)
