@@ -102,6 +102,28 @@ Warning: Uncle Joe loses $1,668.24 of $50,000 to rounding.
 Split the existing shares before the round to make these losses smaller.
 ```
 
+## For a spreadsheet
+With `--csv`, before or after the file's name, standard output holds just the holdings, as one CSV table:
+
+    out/round examples/seed.json --csv > holdings.csv
+
+```
+holder,kind,shares,percent,amount,price
+Ada,existing,5000000,33.1494,,
+Ben,existing,4000000,26.5195,,
+Angel,note,1206659,8.0000,500000.00,0.414367
+Bridge,note,295749,1.9608,250000.00,0.845309
+Uncle Joe,note,55863,0.3704,50000.00,0.895033
+Birch Capital,investor,3016649,20.0000,3000000.00,0.994481
+Employee pool,new pool,1508325,10.0000,,
+```
+
+- The rows are the report's, without `Total`. A note or the investor also has its money, and the price that it pays for a share.
+- Any warnings go to standard error, so they aren't in the saved file. Pass them on with it.
+- Exit codes and complaints are the same as without `--csv`. Refused terms and bad input give no table.
+- Names are written as in the report. **A spreadsheet may run one that begins with `=`, `+`, `-` or `@` as a formula,** so check any name that someone else gave you.
+- The file is UTF-8, with commas between cells. If your spreadsheet guesses otherwise, choose those as you import it.
+
 ## What's proved
 For any terms that were read:
 - The solver finishes without a crash, and either solves them or refuses them. So does the search for the switches. That supposes enough memory, and enough stack for the big-number library.
@@ -115,16 +137,18 @@ For any terms that were read:
 - Solve the round at any other valuation, and a note is on its discount up to its switch, and on its cap above it, whether or not the pool needs a top-up there. Only a note with no cap has no switch.
 - A round that works at one valuation works at every higher one. If a switch is marked as refused, the round is refused there and below. If it isn't, the round is solved there and above.
 
-Of the report, these are proved before its numbers are turned into text:
+Of the report and the CSV, these are proved before their numbers are turned into text:
 - Each holder, each note, the investor, any unused pool and the new pool have one row, in order, with their own name and shares. Those rows sum to the total.
+- The CSV is its header, and then the text for each of those rows, in order. Each buyer's row is made from its own amount and price, and no other row has either.
 - The switch that's described for a note is that note's own, and the round's valuation is on the side of it that the note's term says.
 - The buyers to warn of are just those who lose more than 1% of their money, in the order of the holdings. That includes every buyer who gets no shares. If there are any, the report ends with their warnings.
 - A buyer's loss is rounded up to the fewest whole cents that would make it up.
 
 Of the command:
 - Its input is parsed just as it was read, and any terms that parse go to the solver unchanged.
-- The report is made from those terms and their solution. Apart from the help, it's all that goes to standard output, and it's never written twice.
-- It exits with 0 if the report was written, with warnings or without, and 3 if it couldn't be. Refused terms exit with 1, and no report is written. Input that can't be read or parsed exits with 2.
+- The report, or the CSV if that was asked for, is made from those terms and their solution. Apart from the help, it's all that goes to standard output, and it's never written twice.
+- Once a CSV is written, the warnings for that round are sent to standard error, if it has any.
+- It exits with 0 if the report or the CSV was written, with warnings or without, and 3 if it couldn't be. Refused terms exit with 1, and neither is written. Input that can't be read or parsed exits with 2.
 
 The proofs rely on the claims of Stet's big-number library. Outside the solver, this program's own indexes and preconditions are proved too, but crashes in the libraries that it calls aren't ruled out.
 
@@ -136,7 +160,9 @@ Each note is checked as it's read, so one with `cap_excludes_pool` set and no `c
 ## What's only tested
 - Opening the right file, and turning its JSON into terms or a complaint. So is exit code 2 for a wrong option or a file that won't open.
 - The report's text: which figure goes in which column, how prices and percentages are rounded, the summary's line for the two pools, the words for a term, a switch and a warning, and a refusal's breakdown. The tests read generated reports back, and compare every figure with a slow model that tries every combination of the notes' choices, with a top-up and without. They do so again at a printed switch, and a cent above it. The model's rounds have up to five notes.
+- The CSV's text. The tests read it back for each of those generated reports, compare every figure with the report's, and add up its shares.
+- That each holding is one row of six cells, with its name as in the report. The tests try generated names, awkward runs of quotes, commas and line breaks, and every Unicode character. They use a strict CSV reader, and not a real spreadsheet.
 - That a switch which is marked as refused with no unused pool is the same with one.
 - That a round with an unused pool and 200 post-money SAFEs, all with different caps, is answered within five seconds. Each note's shares, term and switch are checked in that round.
 - That each buyer to warn of gets one line, that its name is shown as in the tables, and that the text above the warnings is unchanged.
-- That the whole command finishes without a crash on damaged input, and on a round of 100,000 holders and 2,000 notes. Every holder's shares and every note's row are checked in that round, and so is every warning when it's given just one existing share.
+- That the whole command finishes without a crash on damaged input, and on a round of 100,000 holders and 2,000 notes. Every holder's shares, every note's row and the whole CSV are checked in that round, and so is every warning when it's given just one existing share.
