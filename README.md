@@ -125,30 +125,32 @@ Employee pool,new pool,1508325,10.0000,,
 - The file is UTF-8, with commas between cells. If your spreadsheet guesses otherwise, choose those as you import it.
 
 ## What's proved
+The *exact solution* is the round worked out in fractions of a share, before any rounding. Every price comes from it, a cap's included.
+
 For any terms that were read:
 - The solver finishes without a crash, and either solves them or refuses them. So does the search for the switches. That supposes enough memory, and enough stack for the big-number library.
-- The price comes from an exact solution, in which the investor, the pool and every note get what they were promised at once. Its new pool is just what the unused shares lack, or nothing. No solution gives another price.
-- Terms are refused just when that solution leaves nothing for the existing holders. The number of unused shares never changes that, and a refusal is worked out from a solution of the same terms with none.
+- In the exact solution, the investor, the pool and every note get what they were promised at once. Its new pool is just what the unused shares lack, or nothing. No solution gives another price.
+- Terms are refused just when that solution leaves nothing for the existing holders. The number of unused shares never changes that, and a refusal counts none of them toward the pool.
 - Each note converts on one of its own terms, and its other term wouldn't give it more shares at the final price. It's on its cap just when that price is strictly lower than its discount's, even if the whole shares tie.
 - A note's price is exactly that of the term that it's on, and never higher than the investor's.
-- To within a share, a note with a cap owns at least its amount's part of that cap, among the holders, the unused pool and the notes.
+- A note whose amount is a tenth of its cap gets at least a tenth of what the holders, the unused pool and the notes have together, to within a share. The same goes for any other fraction.
 - Existing holders and the unused pool keep exactly their shares, no holding is negative, and all holdings sum to the total.
-- The notes and the investor get their part of the exact solution, rounded down, which is every whole share that their money pays for. The new pool is the fewest shares, perhaps 0, that bring it and the unused pool to their percentage of the total. The total is less than one share above the exact one, if it's above it at all.
+- The notes and the investor get their part of the exact solution, rounded down, which is every whole share that their money pays for. The new pool is the fewest shares, perhaps 0, that bring it and the unused pool to their percentage of the total. Rounding never adds a whole share to the total.
 - Solve the round at any other valuation, and a note is on its discount up to its switch, and on its cap above it, whether or not the pool needs a top-up there. Only a note with no cap has no switch.
-- A round that works at one valuation works at every higher one. If a switch is marked as refused, the round is refused there and below. If it isn't, the round is solved there and above.
+- A round that works at one valuation works at every higher one. If the search marks a switch as refused, the round is refused there and below. If it doesn't, the round is solved there and above.
 
-Of the report and the CSV, these are proved before their numbers are turned into text:
+Of the report and the CSV, these are proved for the rows and figures, before they're turned into text:
 - Each holder, each note, the investor, any unused pool and the new pool have one row, in order, with their own name and shares. Those rows sum to the total.
 - The CSV is its header, and then the text for each of those rows, in order. Each buyer's row is made from its own amount and price, and no other row has either.
-- The switch that's described for a note is that note's own, and the round's valuation is on the side of it that the note's term says.
+- The switch valuation that's given for a note is that note's own, and agrees with the term that it converts on.
 - The buyers to warn of are just those who lose more than 1% of their money, in the order of the holdings. That includes every buyer who gets no shares. If there are any, the report ends with their warnings.
 - A buyer's loss is rounded up to the fewest whole cents that would make it up.
 
-Of the command:
+Of the command, once it has tried to read its input:
 - Its input is parsed just as it was read, and any terms that parse go to the solver unchanged.
 - The report, or the CSV if that was asked for, is made from those terms and their solution. Apart from the help, it's all that goes to standard output, and it's never written twice.
 - Once a CSV is written, the warnings for that round are sent to standard error, if it has any.
-- It exits with 0 if the report or the CSV was written, with warnings or without, and 3 if it couldn't be. Refused terms exit with 1, and neither is written. Input that can't be read or parsed exits with 2.
+- A solved round exits with 0 if the report or the CSV was written, with warnings or without, and 3 if it wasn't. Refused terms exit with 1, and neither is written. Input that can't be read or parsed exits with 2.
 
 The proofs rely on the claims of Stet's big-number library. Outside the solver, this program's own indexes and preconditions are proved too, but crashes in the libraries that it calls aren't ruled out.
 
@@ -158,7 +160,8 @@ The library's greatest common divisor isn't proved. So when the exact price is r
 Each note is checked as it's read, so one with `cap_excludes_pool` set and no `cap` can't reach the solver.
 
 ## What's only tested
-- Opening the right file, and turning its JSON into terms or a complaint. So is exit code 2 for a wrong option or a file that won't open.
+- Reading the options, opening the right file, and turning its JSON into terms or a complaint. So is exit code 2 for a wrong option or a file that won't open.
+- That a solved round's report is printed at all, with every table and every row, and with "round refused there" beside the right switches.
 - The report's text: which figure goes in which column, how prices and percentages are rounded, the summary's line for the two pools, the words for a term, a switch and a warning, and a refusal's breakdown. The tests read generated reports back, and compare every figure with a slow model that tries every combination of the notes' choices, with a top-up and without. They do so again at a printed switch, and a cent above it. The model's rounds have up to five notes.
 - The CSV's text. The tests read it back for each of those generated reports, compare every figure with the report's, and add up its shares.
 - That each holding is one row of six cells, with its name as in the report. The tests try generated names, awkward runs of quotes, commas and line breaks, and every Unicode character. They use a strict CSV reader, and not a real spreadsheet.
