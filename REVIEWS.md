@@ -32,3 +32,31 @@ Each of these is allowed by the ticket, README.md or NOTES.md, but could hurt a 
 - Numbers with exponents, quotes, commas, too many places or too many digits. Fields that were null, repeated or misspelled. Names with quotes, commas, line breaks, escapes, direction marks and other scripts.
 - Input that was empty, cut short, doubled, deeply nested, in UTF-16 or Latin-1, slow to arrive, reached through a link, or the program's own output. Odd options, closed standard input and output, and a full disk.
 - A million holders, which took 1 s.
+
+## 2027-01-08, at f186ccb
+This looked where the review above didn't. No wrong figure, crash or lost output was found. There's one very small bug. The code hasn't changed since that review, so its slow report and its five questions still stand.
+
+### Bug, very small: help that can't be written exits with 101
+
+    tmp/main --help > /dev/full
+
+- **Right answer:** exit code 3, which README.md gives "if the output can't be written". It lists no 101.
+- **What it did:** it printed "The program couldn't write its standard output." and exited with 101.
+- **Who meets it:** only someone who saves the help to a full disk. A report or a CSV exits with 3.
+
+### For the owner to decide
+Each could hurt a user, and none gets a warning at run time. All are shown on examples/seed.json.
+1. **A point between thousands is read as a decimal point.** With Angel's `"amount": 500.000`, as much of Europe writes half a million, Angel converts $500 and gets 1,064 shares, not 1,206,659. README.md allows two places, and `500.001` is refused, but extra zeros pass. The report and the CSV do show the $500. In `shares`, `5.000` is refused.
+2. **A cap that leaves out the notes' own shares can't be entered.** Pre-money SAFEs and many notes are worded that way. README.md says to check the wording, but only offers `cap_excludes_pool`. If Angel's cap covered just the holders and the new pool, it would be due about 1,048,495 shares (7.06%), and the program gives it 1,206,659 (8%).
+3. **The CSV's shares can't always be worked out from its price.** Birch Capital has 3,016,649 shares at 0.994481, which comes to $3,000,000.11, more than it paid. A lawyer who divides the amount by that price gets 3,016,648. The shares are right, since they come from the exact price. But the CSV doesn't have that, a note's exact price is printed nowhere, and only NOTES.md says that the rounded one isn't used.
+4. **An unused pool that's listed under `holders` costs the founders.** Add a holder named `Unused pool` with 1,000,000 shares, and Ada has 29.8344%, where `"unused_pool": 1000000` leaves her 33.1494%. Given both ways, it's counted twice, in two rows named `Unused pool`. README.md warns of this, but it's what happens if one round's CSV is copied into the next round's `holders`.
+5. **A SAFE's "discount rate" of 85 is taken as 85% off.** Bridge then gets 11.1111% of the company, not 1.9608%. README.md warns of this, and the report says "85% discount", but the help and the CSV don't.
+
+### What was tried
+- 1,500 random rounds of 11 to 150 notes, in the `stet release` build, many with SAFEs close to their switches. A separate checker in exact fractions put each printed exact price back into the terms, and checked its lowest terms, the shares, prices, percentages, terms and warnings, the CSV, and each refusal's breakdown. All agreed: 1,359 were solved and 141 refused. So did a round of 2,000 different caps, whose exact price has over 17,000 digits.
+- The solved rounds again with their notes shuffled, with their shares split seven for one, and in the `stet build` program. The program itself was run at 3,696 of their switches and a cent above, and on both sides of the cent at which 344 of them stop being refused.
+- 4,122 one-character slips in examples/seed.json, against Python's JSON reader. No broken file was accepted, none was misread, and every syntax error had the right line. Also numbers of 400 digits, exponents that would wrap, fields of the wrong type, and Windows line ends.
+- Names with spaces at either end, joiners, terminal escapes or accents on a quote, and names of several megabytes.
+- A terminal, a socket, a named pipe, non-blocking pipes with a slow reader, a limit on file size, odd file names, and signals while reading, solving and writing. No output was cut short with an exit code of 0.
+- Other large shapes. 100,000 notes with different amounts took 1.3 s, and 5,000 different discounts took 0.2 s. 10,000 different caps with no unused pool took 2.3 s and 870 MB, against 50 MB for 2,000. 20,000 like notes, with 100 different post-money SAFEs and an unused pool, took 7 s.
+- Still not tried: a real spreadsheet, since none was at hand.
