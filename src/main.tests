@@ -219,6 +219,61 @@ const seed_report = """
 
   """
 
+const seed_source = """
+  \{"pre_money": 12000000, "investor": \{"name": "Birch Capital", "amount": 3000000},
+   "pool_percent": 10,
+   "holders": [\{"name": "Ada", "shares": 5000000}, \{"name": "Ben", "shares": 4000000}],
+   "notes": [\{"name": "Angel", "amount": 500000, "discount_percent": 20, "cap": 5000000},
+             \{"name": "Bridge", "amount": 250000, "discount_percent": 15, "cap": 14000000},
+             \{"name": "Uncle Joe", "amount": 50000, "discount_percent": 10}]}
+  """
+
+test "a point between thousands is bad input" with scenarios {
+  (from, to, place) = each(
+    (`"amount": 500000`, `"amount": 500.000`, "notes[0].amount"),
+    (`"cap": 5000000`, `"cap": 750.000`, "notes[0].cap"),
+    ("12000000", "12000000.0000", "pre_money"),
+  )
+  with_tool(() => {
+    expect run_command(each("", "--csv"), input: seed_source.replace(from, to))
+      == bad_input("\"{place}\": must have at most 2 digits after the point")
+  })
+}
+
+test "an exponent, a percentage or a name may have more digits after a point" with scenarios {
+  input = seed_source
+    .replace("12000000", "12000000.00")
+    .replace("3000000", "3.125e6")
+    .replace(`"pool_percent": 10`, `"pool_percent": 10.00000`)
+    .replace(`"amount": 500000`, `"amount": 500000.50`)
+    .replace(`"discount_percent": 15`, `"discount_percent": 15.000`)
+    .replace("Uncle Joe", "Fund 500.000")
+  expected = """
+    Price per share       $0.993092 (exactly $3418718291/3442500000)
+    Pre-money valuation   $12,000,000
+    Post-money valuation  $15,125,000
+
+    Holder         Kind          Shares  Ownership
+    Ada            existing   5,000,000   32.8295%
+    Ben            existing   4,000,000   26.2636%
+    Angel          note       1,208,348    7.9339%
+    Bridge         note         296,163    1.9446%
+    Fund 500.000   note          55,942    0.3673%
+    Birch Capital  investor   3,146,738   20.6612%
+    Employee pool  new pool   1,523,022   10.0000%
+    Total                    15,230,213  100.0000%
+
+    Note               Amount      Price  Converts on     Switches (pre-money)
+    Angel         $500,000.50  $0.413788  $5,000,000 cap  to discount at $6,250,000 or less
+    Bridge           $250,000  $0.844128  15% discount    to cap above $16,470,588.23
+    Fund 500.000      $50,000  $0.893783  10% discount    never (no cap)
+
+    """
+  with_tool(() => {
+    expect run_command("", input: input) == CommandResult { stdout: expected }
+  })
+}
+
 test "a note with no cap may say that it doesn't leave out the pool" with scenarios {
   expect json.encode(seed_round).contains(`"discount_percent":10.0000,"cap_excludes_pool":false`)
   expect_solved(seed_round, seed_report)
