@@ -98,3 +98,67 @@ test "anyone's name is accepted just when some of it can be seen" {
     expect complaint(name, json.quote("{char}{visible[at % visible.size]}{char}")) == "accepted"
   }
 }
+
+// Where a value is in the terms, as a Tree's steps and as a complaint names it.
+data Place { steps: List<Text> = [], path: Text = "" }
+
+// Only dollars are encoded with two places, so this would find a new field of dollars too.
+fn dollars_in(tree: json.Tree, place: Place) -> List<(Place, Text)> {
+  var found = List<(Place, Text)>()
+  match tree {
+    :number(number) => if number.source.cut('.').1?.size == 2 { found.push((place, number.source)) }
+    :list(items) => for at, item in items {
+      inner = Place { steps: place.steps + ["{at}"], path: "{place.path}[{at}]" }
+      found.append(dollars_in(item, inner))
+    }
+    :object(fields) => for at, name in fields.names {
+      inner = Place { steps: place.steps + [name], path: "{place.path}.{name}".trim_prefix(".") }
+      found.append(dollars_in(fields.values[at], inner))
+    }
+    else => {}
+  }
+
+  found
+}
+
+fn respelled(tree: json.Tree, place: Place, spelling: Str) -> Text {
+  var changed = copy tree
+  expect changed.put_at(place.steps.map(step => step[..]), json.from_text("<here>"))
+  changed.json().replace(`"<here>"`, spelling)
+}
+
+// The reader takes dollars in quotes too, where the point may be an escape.
+fn bare_and_quoted(number: Str) -> List<Text> {
+  [number, json.quote(number), json.quote(number).replace(".", `\u002e`)]
+}
+
+test "any dollars may have two places or an exponent, and no more places without one" (
+  given: Terms,
+  extra_zeros: u8,
+) {
+  terms = Terms {
+    ..given,
+    holders: given.holders.first_items(1),
+    notes: given.notes.first_items(3),
+  }
+
+  tree = json.parse(json.encode(terms)).tree()
+  found = dollars_in(tree, Place {})
+  expect found.size >= 2 + terms.notes.size + terms.notes.count(note => note.cap is not none)
+
+  for (place, number) in found {
+    too_long = number + "0".repeat(Int(extra_zeros) % 8 + 1)
+    for spelling in bare_and_quoted(too_long) {
+      expect parse(respelled(tree, place, spelling)) fails json.Error { path, reason, .. }
+        and path == place.path
+        and "{reason}" == "must have at most 2 digits after the point"
+    }
+
+    fewer_places = [number.trim_suffix("0"), number.trim_suffix(".00")]
+    for spelling in bare_and_quoted(number) + ["{too_long}e0", "{too_long}E+0"] {
+      expect parse(respelled(tree, place, spelling)) == terms
+    }
+
+    for spelling in fewer_places { expect parse(respelled(tree, place, spelling)) == terms }
+  }
+}
