@@ -21,6 +21,7 @@
 14. Unused shares never decide whether a round is refused. At a valuation where it's refused they count for nothing, so rule 5 and the refusal's message take the whole of `pool_percent` as promised.
 15. Every figure in the CSV agrees with the report for the same terms, and its `shares` column sums to the report's total.
 16. Whatever the names, a spreadsheet reads one row of six cells for each holding.
+17. A dollar amount that's written with more than two decimal places and no exponent is never accepted, even if they're zeros or it's in quotes.
 
 ## Other rules
 - By default a cap covers the holders' shares, the unused pool, all the notes and the new pool. With `cap_excludes_pool` it leaves out only the new pool.

@@ -46,7 +46,8 @@ They're JSON, from a file or standard input. This is examples/seed.json:
 }
 ```
 
-- Amounts are dollars, with up to two decimal places. Percentages may have four.
+- Amounts are dollars, with up to two decimal places. More are bad input even if they're zeros, so `500.000` can't be mistaken for half a million. But **`500.00` is still $500.** A number with an exponent, such as `1.234e6`, only has to come to whole cents.
+- Percentages may have four decimal places, and any zeros after those.
 - `pre_money` values the holders' shares, any unused pool, the notes and the new pool together, so neither the notes nor the pool dilutes the investor.
 - `pool_percent` is the least part of the company that the unused pool and the new pool make up together after the round.
 - `unused_pool` is optional. It's the whole number of shares that are reserved for employees and not yet granted or promised. List granted and promised options under `holders`, where nothing counts toward the pool.
@@ -161,6 +162,7 @@ Each note is checked as it's read, so one with `cap_excludes_pool` set and no `c
 
 ## What's only tested
 - Reading the options, opening the right file, and turning its JSON into terms or a complaint. So is exit code 2 for a wrong option or a file that won't open.
+- That dollars with more than two places and no exponent are refused. The tests respell each amount of generated terms, bare and in quotes.
 - That a solved round's report is printed at all, with every table and every row, and with "round refused there" beside the right switches.
 - The report's text: which figure goes in which column, how prices and percentages are rounded, the summary's line for the two pools, the words for a term, a switch and a warning, and a refusal's breakdown. The tests read generated reports back, and compare every figure with a slow model that tries every combination of the notes' choices, with a top-up and without. They do so again at a printed switch, and a cent above it. The model's rounds have up to five notes.
 - The CSV's text. The tests read it back for each of those generated reports, compare every figure with the report's, and add up its shares.

@@ -73,4 +73,35 @@ pub fn Terms.holders_shares(self) -> Integer {
 pub proof fn Terms.has_holders(self) { claim @existing() > @unused_pool }
 
 // Reading is strict, because skipping a misspelled "cap" would quietly give the wrong price.
-pub fn parse(source: [u8]) -> Terms { json.decode_strict<Terms>(source) }
+pub fn parse(source: [u8]) -> Terms {
+  terms = json.decode_strict<Terms>(source)
+  _ = json.decode<WrittenTerms>(source)
+  terms
+}
+
+// A Decimal's reader drops extra zeros, so it takes 500.000 for $500, where much of Europe means
+// half a million. So the dollars are read a second time, as they were written.
+data WrittenTerms {
+  pre_money: WrittenAmount,
+  investor: WrittenBuyer,
+  notes: List<WrittenBuyer> = [],
+}
+
+data WrittenBuyer { amount: WrittenAmount, cap: WrittenAmount = :null }
+
+type WrittenAmount = json.Tree
+  where not has_extra_places(it), "must have at most 2 digits after the point"
+
+WrittenTerms is Json
+
+fn has_extra_places(amount: json.Tree) -> Bool {
+  spelling: Str = match amount {
+    :number(number) => number.source
+    :text(quoted) => quoted
+    else => return false
+  }
+
+  (_, some(decimals)) = spelling.cut('.') else return false
+  has_exponent = decimals.has('e') or decimals.has('E')
+  decimals.size > Dollars.places and not has_exponent
+}

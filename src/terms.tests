@@ -121,10 +121,11 @@ fn dollars_in(tree: json.Tree, place: Place) -> List<(Place, Text)> {
   found
 }
 
+// An empty string marks the place, since no name can be one.
 fn respelled(tree: json.Tree, place: Place, spelling: Str) -> Text {
   var changed = copy tree
-  expect changed.put_at(place.steps.map(step => step[..]), json.from_text("<here>"))
-  changed.json().replace(`"<here>"`, spelling)
+  expect changed.put_at(place.steps.map(step => step[..]), json.from_text(""))
+  changed.json().replace(`:""`, ":{spelling}")
 }
 
 // The reader takes dollars in quotes too, where the point may be an escape.
