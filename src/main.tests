@@ -551,19 +551,20 @@ fn expect_csv(round: Terms, stdout: Str, stderr: Str = "") {
   })
 }
 
-test "--csv prints the holdings and nothing else" with scenarios {
-  expected = """
-    holder,kind,shares,percent,amount,price
-    Ada,existing,5000000,33.1494,,
-    Ben,existing,4000000,26.5195,,
-    Angel,note,1206659,8.0000,500000.00,0.414367
-    Bridge,note,295749,1.9608,250000.00,0.845309
-    Uncle Joe,note,55863,0.3704,50000.00,0.895033
-    Birch Capital,investor,3016649,20.0000,3000000.00,0.994481
-    Employee pool,new pool,1508325,10.0000,,
+const seed_csv = """
+  holder,kind,shares,percent,amount,price
+  Ada,existing,5000000,33.1494,,
+  Ben,existing,4000000,26.5195,,
+  Angel,note,1206659,8.0000,500000.00,0.414367
+  Bridge,note,295749,1.9608,250000.00,0.845309
+  Uncle Joe,note,55863,0.3704,50000.00,0.895033
+  Birch Capital,investor,3016649,20.0000,3000000.00,0.994481
+  Employee pool,new pool,1508325,10.0000,,
 
-    """
-  expect_csv(seed_round, expected)
+  """
+
+test "--csv prints the holdings and nothing else" with scenarios {
+  expect_csv(seed_round, seed_csv)
 }
 
 test "--csv may come before or after the file's name" with scenarios {
@@ -613,7 +614,7 @@ test "the CSV quotes the names that need it, and keeps repeated ones apart" with
     Zoë Müller,existing,4000000,41.1035,,
     "Robert ""Bob"" Lee, Jr.",existing,3000000,30.8276,,
     \"\"\"Q\"\"\",existing,250000,2.5690,,
-    O'Neil & Sons; 100% $,existing,1000,0.0103,,
+    "O'Neil & Sons; 100% $",existing,1000,0.0103,,
     "Acme, Inc.",note,126712,1.3021,104166.67,0.822070
     "Acme, Inc.",note,164219,1.6875,75000.10,0.456706
     Zoë Müller,investor,973153,10.0000,1000000.50,1.027588
@@ -621,6 +622,83 @@ test "the CSV quotes the names that need it, and keeps repeated ones apart" with
 
     """
   expect_csv(round, expected)
+}
+
+const round_with_formulas = Terms {
+  pre_money: 8_000_000,
+  investor: Investor { name: "@Fund", amount: 2_000_000 },
+  pool_percent: 10,
+  holders: [
+    Holder { name: "=1+1", shares: 4_000_000 },
+    Holder { name: "  +Ben", shares: 2_000_000 },
+    Holder { name: `=SUM(1,"2")`, shares: 500_000 },
+    Holder { name: "a;=1+1;c", shares: 250_000 },
+    Holder { name: "Mary-Jo @ home", shares: 100_000 },
+    Holder { name: "'t Hooft", shares: 50_000 },
+    Holder { name: "007", shares: 1_000 },
+  ],
+  notes: [Note { name: "-Angel", amount: 500_000, discount_percent: 20, cap: 5_000_000 }],
+}
+
+test "the CSV keeps a name from running as a formula, or splitting at a semicolon" with scenarios {
+  expected = """
+    holder,kind,shares,percent,amount,price
+    '=1+1,existing,4000000,35.9368,,
+    '  +Ben,existing,2000000,17.9684,,
+    "'=SUM(1,""2"")",existing,500000,4.4921,,
+    "a;=1+1;c",existing,250000,2.2461,,
+    Mary-Jo @ home,existing,100000,0.8984,,
+    't Hooft,existing,50000,0.4492,,
+    007,existing,1000,0.0090,,
+    '-Angel,note,890451,8.0000,500000.00,0.561513
+    '@Fund,investor,2226129,20.0000,2000000.00,0.898421
+    Employee pool,new pool,1113065,10.0000,,
+
+    """
+  expect_csv(round_with_formulas, expected)
+}
+
+test "the report shows those names as they are" with scenarios {
+  expected = """
+    Price per share       $0.898421 (exactly $6200/6901)
+    Pre-money valuation   $8,000,000
+    Post-money valuation  $10,000,000
+
+    Holder          Kind          Shares  Ownership
+    =1+1            existing   4,000,000   35.9368%
+      +Ben          existing   2,000,000   17.9684%
+    =SUM(1,"2")     existing     500,000    4.4921%
+    a;=1+1;c        existing     250,000    2.2461%
+    Mary-Jo @ home  existing     100,000    0.8984%
+    't Hooft        existing      50,000    0.4492%
+    007             existing       1,000    0.0090%
+    -Angel          note         890,451    8.0000%
+    @Fund           investor   2,226,129   20.0000%
+    Employee pool   new pool   1,113,065   10.0000%
+    Total                     11,130,645  100.0000%
+
+    Note      Amount      Price  Converts on     Switches (pre-money)
+    -Angel  $500,000  $0.561513  $5,000,000 cap  to discount at $6,250,000 or less
+
+    """
+  expect_solved(round_with_formulas, expected)
+}
+
+test "so do the warnings, even with --csv" with scenarios {
+  input = json.encode(seed_with_shares(60, 40)).replace("Uncle Joe", "=Joe;")
+  warning = "\nWarning: =Joe; loses $50,000 of $50,000 to rounding.\n"
+  with_tool(() => {
+    expect run_command("", input: input).stdout.contains(warning)
+    expect run_command("--csv", input: input).stderr.contains(warning)
+  })
+}
+
+test "a direction mark can't hide a formula" with scenarios {
+  input = seed_source.replace("Ben", `\u200e=Ben`)
+  with_tool(() => {
+    expect run_command("--csv", input: input)
+      == CommandResult { stdout: seed_csv.replace("Ben", "'=Ben") }
+  })
 }
 
 test "a large price has no commas in the CSV" with scenarios {
