@@ -15,21 +15,30 @@ fn round_with_name(name: Name) -> Terms {
 
 fn csv_for(terms: Terms) -> Text { holdings_csv(terms, cap_table.settle(terms)) }
 
-test "a name is quoted just when it has a comma or a double quote" {
+test "a name is quoted just when it has a comma, a semicolon or a double quote" {
   (name, cell) = each(
     ("Fund II, L.P.", `"Fund II, L.P."`),
     (`Robert "Bob" Lee`, `"Robert ""Bob"" Lee"`),
     (`"`, `""""`),
     (`a","b`, `"a"",""b"`),
-    ("O'Neil & Sons; 100% $", "O'Neil & Sons; 100% $"),
+    ("O'Neil & Sons 100% $", "O'Neil & Sons 100% $"),
+    ("O'Neil & Sons; 100% $", `"O'Neil & Sons; 100% $"`),
     (" 山田  Zoë ", " 山田  Zoë "),
     ("\u{feff}Ada", "\u{feff}Ada"),
-    ("=1+1", "=1+1"),
+    ("=1+1", "'=1+1"),
+    ("\u{a0}-1;", "\"'\u{a0}-1;\""),
+    ("'=1+1", "'=1+1"),
     ("Joe\r\nTotal\t", "Joe\u{fffd}\u{fffd}Total\u{fffd}"),
     ("Joe,\nTotal", "\"Joe,\u{fffd}Total\""),
     ("J\u{200e}oe\u{202e}", "Joe\u{fffd}"),
   )
   expect csv_for(round_with_name(name)).split('\n').get(1) == "{cell},existing,3000000,30.0000,,"
+}
+
+const signs: List<Char> = ['=', '+', '-', '@']
+
+fn could_run(cell: Str) -> Bool {
+  cell.chars.first_where(char => not char.is_space()) is some(first) and signs.has(first)
 }
 
 // The library's strict reader stands in for a spreadsheet.
@@ -44,24 +53,43 @@ fn expect_name_stays_in_its_cell(name: Name) {
   expect rows.map(row => row[1..].join(","))
     == csv.rows(csv_for(dollar_round), ',').map(row => row[1..].join(","))
 
-  // In the report, only padding comes between the name and the kind.
+  expect rows.all(row => not row.any(cell => could_run(cell)))
+
+  // A reader that also splits at semicolons finds the same cells.
+  expect csv.rows(text.replace(";", ","), ',')
+    == rows.map(row => row.map(cell => cell.replace(";", ",")))
+
+  // A name gets one ' just when it could run. In the report, only padding comes between the name
+  // and the kind.
   report_lines = report.solved(terms, cap_table.settle(terms)).lines()
   for at, row in rows[1..6] {
-    expect report_lines[5 + at].strip_prefix(row[0]) is some(rest)
-      and rest.trim_start().starts_with(row[1])
+    shown = report_lines[5 + at]
+    guarded = if could_run(shown) { "'{shown}" } else { "{shown}" }
+    expect guarded.strip_prefix(row[0]) is some(rest) and rest.trim_start().starts_with(row[1])
   }
 }
 
-test "whatever the name, each holding is one row of six cells, named as in the report" (
+test "whatever the name, each holding is one row of six cells, none of which could run" (
   name: Name,
 ) {
   expect_name_stays_in_its_cell(name)
 }
 
 test "so it is with every short run of the characters that matter to a reader" {
-  awkward = ["", ",", "\"", "\n", "\r", " ", "\\", "\u{200e}"]
+  awkward = ["", ",", ";", "=", "'", "\"", "\n", "\r", " ", "\\", "\u{200e}"]
   (first, second, last) = (each(awkward), each(awkward), each(awkward))
   expect_name_stays_in_its_cell("{first}{second}A{last}")
+}
+
+test "and with any space, control or formatting code before any sign" {
+  category = each("Z", "Cc", "Cf")
+  sign = each(signs)
+  for range in (unicode.category_ranges(category) else panic("no category {category}")).chunks(2) {
+    for code in range[0]..=range[1] {
+      char = Char.of(u32(code)) else panic("a surrogate")
+      expect_name_stays_in_its_cell("{char} {char}{sign}1")
+    }
+  }
 }
 
 test "and with every character there is" {
