@@ -1,8 +1,7 @@
 # Notes
 
 ## Open questions about the spec
-- Should `--csv` guard a name that begins with `=`, `+`, `-` or `@`? A spreadsheet may run it as a formula, which matters if someone else chose the name. The usual guard is a `'` before it, but the ticket says that a name is shown as in the report, so it's written unchanged. README.md warns of this.
-- Is standard error the right place for the warnings with `--csv`? The ticket keeps standard output for the table and doesn't mention them, and dropping them would break rule 10. So they go there.
+None.
 
 ## Rules that must always hold
 1. The price is exact: at that price the investor, the pool and every note all get what they were promised at once.
@@ -22,6 +21,7 @@
 15. Every figure in the CSV agrees with the report for the same terms, and its `shares` column sums to the report's total.
 16. Whatever the names, a spreadsheet reads one row of six cells for each holding.
 17. A dollar amount that's written with more than two decimal places and no exponent is never accepted, even if they're zeros or it's in quotes.
+18. No cell of the CSV begins with `=`, `+`, `-` or `@`, even after spaces.
 
 ## Other rules
 - By default a cap covers the holders' shares, the unused pool, all the notes and the new pool. With `cap_excludes_pool` it leaves out only the new pool.
@@ -36,8 +36,10 @@
 - A switch is a pre-money valuation, in whole cents, with the investment and all other terms unchanged. It's the highest at which the note takes its discount, given the top-up and the other notes' choices at that valuation. That true switch is printed, and marked if the round is refused there, even where an unused pool makes it differ from the one without.
 - With an `unused_pool` above 0, the summary ends with the two pools together, the holdings have an `Unused pool` row above `Employee pool`, which shows only the new shares, even if there are 0, and a cap that leaves those out is a "cap before new pool". Otherwise it's a "cap before pool", and there's no such line or row.
 - A price is shown with at least six places and six significant digits, and a percentage with four places. Shares come from the exact price, not the one that's shown rounded.
-- Names may repeat. Each entry gets its own row, in the order given.
+- Names may repeat, and so may whole notes. Each entry gets its own row, in the order given.
+- A percentage such as 0.2 or 85 is taken as it's written, with no warning.
 - A name needs at least one character that can be seen. Otherwise it's refused as blank.
 - Wherever a name is shown, each control character, line break or text direction override in it becomes U+FFFD, and direction marks are left out.
-- The CSV is UTF-8 with no byte-order mark, and each line ends with a line feed. A name that has a comma or a double quote goes in double quotes, with each of its own doubled. Nothing else is quoted.
+- The CSV is UTF-8 with no byte-order mark, and each line ends with a line feed. A name that has a comma, a semicolon or a double quote goes in double quotes, with each of its own doubled. Nothing else is quoted.
+- The spaces that may come before a formula's sign are all of Unicode's, such as a no-break space. No other name is guarded, not even one like `007` that a spreadsheet may take for a number.
 - A field that isn't known is an error, so that a misspelled term can't be skipped.

@@ -122,7 +122,8 @@ Employee pool,new pool,1508325,10.0000,,
 - The rows are the report's, without `Total`. A note or the investor also has its money, and the price that it pays for a share.
 - Any warnings go to standard error, so they aren't in the saved file. Pass them on with it.
 - Exit codes and complaints are the same as without `--csv`. Refused terms and bad input give no table.
-- Names are written as in the report. **A spreadsheet may run one that begins with `=`, `+`, `-` or `@` as a formula,** so check any name that someone else gave you.
+- Names are written as in the report. But a spreadsheet may run one that begins with `=`, `+`, `-` or `@`, after any spaces, as a formula. So its cell begins with a `'`, which the spreadsheet may show.
+- A name with a comma, a semicolon or a double quote goes in double quotes.
 - The file is UTF-8, with commas between cells. If your spreadsheet guesses otherwise, choose those as you import it.
 
 ## What's proved
@@ -166,7 +167,7 @@ Each note is checked as it's read, so one with `cap_excludes_pool` set and no `c
 - That a solved round's report is printed at all, with every table and every row, and with "round refused there" beside the right switches.
 - The report's text: which figure goes in which column, how prices and percentages are rounded, the summary's line for the two pools, the words for a term, a switch and a warning, and a refusal's breakdown. The tests read generated reports back, and compare every figure with a slow model that tries every combination of the notes' choices, with a top-up and without. They do so again at a printed switch, and a cent above it. The model's rounds have up to five notes.
 - The CSV's text. The tests read it back for each of those generated reports, compare every figure with the report's, and add up its shares.
-- That each holding is one row of six cells, with its name as in the report. The tests try generated names, awkward runs of quotes, commas and line breaks, and every Unicode character. They use a strict CSV reader, and not a real spreadsheet.
+- That each holding is one row of six cells, with its name as in the report apart from the `'`, and that no cell begins like a formula. The tests try generated names, awkward runs of quotes, commas, semicolons and line breaks, every space before each sign, and every Unicode character. They use a strict CSV reader, and not a real spreadsheet.
 - That a switch which is marked as refused with no unused pool is the same with one.
 - That a round with an unused pool and 200 post-money SAFEs, all with different caps, is answered within five seconds. Each note's shares, term and switch are checked in that round.
 - That each buyer to warn of gets one line, that its name is shown as in the tables, and that the text above the warnings is unchanged.

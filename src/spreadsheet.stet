@@ -24,7 +24,7 @@ pub fn holdings_csv(terms: Terms, settled: CapTable) -> Text {
 fn line(holding: Holding, total: Integer) -> Text {
   proved require holding.is_sound(), total.value() > 0
 
-  name = quoted_if_needed(as_in_report(holding.name))
+  name = quoted_if_needed(guarded_if_needed(as_in_report(holding.name)))
   percent = figures.plain_percent(holding.shares, total)
   amount = holding.payment.map(payment => figures.plain_amount(payment.amount)) else ""
   price = holding.payment.map(payment => figures.plain_price(payment.price)) else ""
@@ -35,8 +35,14 @@ fn line(holding: Holding, total: Integer) -> Text {
 // can't break a line.
 fn as_in_report(name: Str) -> Text { unicode.format_table([[name]], []).trim_suffix("\n") }
 
-// The library's writer isn't used, since it would also quote a name that begins with U+FEFF.
+// A spreadsheet may run a cell that begins with a sign as a formula, unless a ' comes first.
+fn guarded_if_needed(cell: Str) -> Text {
+  if unicode.trim(cell).get(0) is some('=' | '+' | '-' | '@') { "'{cell}" } else { cell }
+}
+
+// Some readers split at semicolons too. The library's writer isn't used, since it would also quote
+// a name that begins with U+FEFF.
 fn quoted_if_needed(cell: Str) -> Text {
-  if not cell.has(',') and not cell.has('"') { return cell }
+  if not (cell.has(',') or cell.has(';') or cell.has('"')) { return cell }
   "\"" + cell.replace("\"", "\"\"") + "\""
 }
