@@ -395,6 +395,62 @@ test "a pool that needs no top-up may need one at a switch" with scenarios {
   expect_solved(Terms { ..seed_with_safes(1_400_000), pre_money: 18_000_000 }, expected)
 }
 
+test "notes on the same terms share a switch, whatever their amounts" with scenarios {
+  safe = Note {
+    name: "A",
+    amount: 250_000,
+    discount_percent: 20,
+    cap: 10_000_000,
+    cap_excludes_pool: true,
+  }
+
+  round = Terms {
+    pre_money: 13_000_000,
+    investor: Investor { name: "Fund", amount: 3_000_000 },
+    pool_percent: 12,
+    unused_pool: 1_000_000,
+    holders: [Holder { name: "Ada", shares: 10_000_000 }],
+    notes: [
+      safe,
+      Note { ..safe, name: "B", cap_excludes_pool: false },
+      Note { ..safe, name: "C", discount_percent: 10 },
+      Note { ..safe, name: "D", cap: 8_000_000 },
+      Note { ..safe, name: "E", amount: 1_000.5 },
+      Note { ..safe, name: "F", amount: 75_000, discount_percent: 10 },
+    ],
+  }
+
+  expected = """
+    Price per share       $0.967323 (exactly $15575839/16102000)
+    Pre-money valuation   $13,000,000
+    Post-money valuation  $16,000,000
+    Pool after the round  1,984,859 (12.0000%)
+
+    Holder         Kind          Shares  Ownership
+    Ada            existing  10,000,000   60.4577%
+    A              note         323,056    1.9531%
+    B              note         335,978    2.0312%
+    C              note         311,357    1.8824%
+    D              note         389,196    2.3530%
+    E              note           1,292    0.0078%
+    F              note          93,407    0.5647%
+    Fund           investor   3,101,341   18.7500%
+    Unused pool    old pool   1,000,000    6.0458%
+    Employee pool  new pool     984,859    5.9542%
+    Total                    16,540,486  100.0000%
+
+    Note     Amount      Price  Converts on                      Switches (pre-money)
+    A      $250,000  $0.773859  20% discount                     to cap above $13,471,841.07
+    B      $250,000  $0.744095  $10,000,000 cap                  to discount at $12,500,000 or less
+    C      $250,000  $0.802936  $10,000,000 cap before new pool  to discount at $12,025,381.72 or less
+    D      $250,000  $0.642349  $8,000,000 cap before new pool   to discount at $10,873,952.65 or less
+    E     $1,000.50  $0.773859  20% discount                     to cap above $13,471,841.07
+    F       $75,000  $0.802936  $10,000,000 cap before new pool  to discount at $12,025,381.72 or less
+
+    """
+  expect_solved(round, expected)
+}
+
 test "a marked switch and the warnings follow their rules with an unused pool" with scenarios {
   round = Terms {
     ..dollar_round,
