@@ -170,5 +170,6 @@ Each note is checked as it's read, so one with `cap_excludes_pool` set and no `c
 - That each holding is one row of six cells, with its name as in the report apart from the `'`, and that no cell begins like a formula. The tests try generated names, awkward runs of quotes, commas, semicolons and line breaks, every space before each sign, and every Unicode character. They use a strict CSV reader, and not a real spreadsheet.
 - That a switch which is marked as refused with no unused pool is the same with one.
 - That a round with an unused pool and 200 post-money SAFEs, all with different caps, is answered within five seconds. Each note's shares, term and switch are checked in that round.
+- That a round with an unused pool and 20,000 notes, on up to ten sets of terms, is answered within five seconds. Its prices, terms and switches are compared with those of a round that has one note for each set. Thousands of SAFEs that all have different caps can still take minutes.
 - That each buyer to warn of gets one line, that its name is shown as in the tables, and that the text above the warnings is unchanged.
 - That the whole command finishes without a crash on damaged input, and on a round of 100,000 holders and 2,000 notes. Every holder's shares, every note's row and the whole CSV are checked in that round, and so is every warning when it's given just one existing share.

@@ -6,7 +6,7 @@ import ./fraction { Fraction }
 import ./note_values { Total }
 import ./ownership { Split, keeps_promises }
 import ./proofs/trial { Trial }
-import ./terms { Amount, Note, Terms, hundred_percent }
+import ./terms { Amount, Discount, Note, Terms, hundred_percent }
 import ./top_up { Solver }
 
 part proofs/switching
@@ -32,8 +32,7 @@ pub fn find(terms: Terms) -> List<Switch?> {
     }
   }
 
-  solver = Solver.of(terms)
-  valuations = terms.notes.map(note => last_on_discount(terms, note, solver))
+  valuations = each_last_on_discount(terms)
   limit = highest_refused(terms, valuations.filter_map(valuation => valuation))
   valuations.map(found => {
     valuation = try found
@@ -121,6 +120,44 @@ spec fn takes_cap_above(terms: Terms, note: Note, valuation: Int) -> Bool {
       }
     }
   }
+}
+
+// All that decides a note's switch, within one round. Its own amount doesn't.
+data NoteTerms { discount_percent: Discount, cap: Amount?, cap_excludes_pool: Bool }
+
+fn NoteTerms.of(note: Note) -> NoteTerms {
+  NoteTerms {
+    discount_percent: note.discount_percent,
+    cap: note.cap,
+    cap_excludes_pool: note.cap_excludes_pool,
+  }
+}
+
+// A search may add up all the notes at each step, and thousands of backers may have signed the same
+// terms. So it's only done for the first of them.
+fn each_last_on_discount(terms: Terms) -> List<Integer?> {
+  require terms.pool_percent < 100
+  claim result.size == terms.notes.size
+  claim every i, note in terms.notes { is_last_on_discount(terms, note, result[i]) }
+
+  solver = Solver.of(terms)
+  var valuations = List<Integer?>(), first_on = Map<NoteTerms, Size>()
+  for at, note in terms.notes {
+    invariant valuations.size == at
+    invariant every i in 0..at { is_last_on_discount(terms, terms.notes[i], valuations[i]) }
+    invariant every signed, first in first_on {
+      first < at and NoteTerms.of(terms.notes[first]) == signed
+    }
+
+    if first_on.get(NoteTerms.of(note)) is some(first) {
+      valuations.push(valuations[first])
+    } else {
+      first_on[NoteTerms.of(note)] = at
+      valuations.push(last_on_discount(terms, note, solver))
+    }
+  }
+
+  valuations
 }
 
 fn last_on_discount(terms: Terms, note: Note, top_ups: Solver?) -> Integer? {
