@@ -33,8 +33,8 @@ check 0 usage --help
 check 2 '--bogus' --bogus
 
 if [ -w /dev/full ]; then
-  # A report or a CSV that couldn't be written mustn't look like a success.
-  for option in '' --csv; do
+  # A report, a CSV or the help that couldn't be written mustn't look like a success or a crash.
+  for option in '' --csv --help -h; do
     code=0
     "$PROGRAM" $option terms.json > /dev/full 2> out || code=$?
     if [ "$code" != 3 ] || ! grep -qF 'the output is incomplete' out; then
