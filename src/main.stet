@@ -101,9 +101,14 @@ fn main() -> u8 {
     warn_on_stderr(given, answer) called or io.write_stdout failed _
   }
 
-  // Nothing else goes to standard output, apart from the help.
+  // Nothing goes to standard output in any other way, so lost output always exits with 3. The
+  // library's two calls would only print the help, and neither is allowed to.
   claim io.write_stdout.calls.size <= 1
+  claim if io.write_stdout failed _ { result == 3 }
   claim never uses Stdout except [io.write_stdout, cli.read, cli.report]
+  claim never uses Console except [io.write_stdout, cli.read, cli.report]
+  claim before cli.read<Options>(prints_help: prints_help) { not prints_help }
+  claim before cli.report(stop) { stop.reason is not :help }
 
   // A script can tell from the exit code whether the terms were unreadable, the round was refused,
   // or its report or CSV was written.
