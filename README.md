@@ -56,7 +56,7 @@ They're JSON, from a file or standard input. This is examples/seed.json:
 - A cap's price is the cap divided by the holders' shares, the unused pool, all the notes' shares and the new pool. **Check this against your notes' wording.** If one leaves the new pool out, as a post-money SAFE does, give it `"cap_excludes_pool": true`. That's bad input on a note with no `cap`.
 - The notes and the investor round down to whole shares. If the company has very few shares, that can leave them well short of their percentage, or with none at all.
 
-It exits with 1 if the terms promise the whole company or more, 2 if they can't be read, and 3 if the output can't be written.
+It exits with 1 if the terms promise the whole company or more, 2 if they can't be read, and 3 if the output can't be written, even if that's just the help.
 
 ## A company that already has a pool
 Give its ungranted shares as `unused_pool`, and don't list them under `holders` too. The new pool is then just what they lack of `pool_percent`, or nothing if they already reach it. They're never cut.
@@ -153,6 +153,8 @@ Of the command, once it has tried to read its input:
 - The report, or the CSV if that was asked for, is made from those terms and their solution. Apart from the help, it's all that goes to standard output, and it's never written twice.
 - Once a CSV is written, the warnings for that round are sent to standard error, if it has any.
 - A solved round exits with 0 if the report or the CSV was written, with warnings or without, and 3 if it wasn't. Refused terms exit with 1, and neither is written. Input that can't be read or parsed exits with 2.
+
+If any write to standard output fails, the help's included, the exit code is 3.
 
 The proofs rely on the claims of Stet's big-number library. Outside the solver, this program's own indexes and preconditions are proved too, but crashes in the libraries that it calls aren't ruled out.
 

@@ -43,6 +43,12 @@ fn complain(problem: Problem, message: Str) -> u8 {
   io.report(problem.exit_code, "round: {system.unquoted_line(message)}")
 }
 
+fn complain_of_loss(cause: io.Error) -> u8 {
+  complain(:lost_output, "the output is incomplete: {cause}")
+}
+
+fn help_text(request: cli.Error) -> Text { request.help.map(line => "{line}\n").join("") }
+
 // Some editors begin a file with this, but don't count it as a column.
 const byte_order_mark = "\u{feff}"
 
@@ -76,24 +82,27 @@ fn main() -> u8 {
   claim after io.Reader.read_all(_, _) returned _ { terms.parse called }
   claim after terms.parse(_) returned _ { cap_table.settle called }
 
-  // What's written is the CSV if that was asked for, and otherwise the report. Either is that of
-  // the terms that were read, as they were settled.
+  // What's written is the help or the CSV if that was asked for, and otherwise the report. A CSV or
+  // a report is that of the terms that were read, as they were settled.
   claim before io.write_stdout(written) {
-    any cli.read<Options> returned asked {
-      if asked.csv {
-        any spreadsheet.holdings_csv(given, answer) returned text {
-          written == text.bytes
-            and terms.parse returned given
-            and cap_table.settle(given) returned answer
-        }
-      } else {
-        any report.solved(given, answer) returned text {
-          written == text.bytes
-            and terms.parse returned given
-            and cap_table.settle(given) returned answer
+    (any cli.read<Options> failed stop {
+      stop.reason is :help and written == help_text(stop).bytes
+    })
+      or any cli.read<Options> returned asked {
+        if asked.csv {
+          any spreadsheet.holdings_csv(given, answer) returned text {
+            written == text.bytes
+              and terms.parse returned given
+              and cap_table.settle(given) returned answer
+          }
+        } else {
+          any report.solved(given, answer) returned text {
+            written == text.bytes
+              and terms.parse returned given
+              and cap_table.settle(given) returned answer
+          }
         }
       }
-    }
   }
 
   // Nobody is handed a CSV without its round's warnings.
@@ -118,7 +127,12 @@ fn main() -> u8 {
     result == if io.write_stdout returned _ { 0 } else { 3 }
   }
 
-  options = cli.read<Options>("round") catch e { return cli.report(e) }
+  options = cli.read<Options>("round", prints_help: false) catch e {
+    if e.reason is not :help { return cli.report(e) }
+    io.write_stdout(help_text(e)) catch lost { return complain_of_loss(lost) }
+    return 0
+  }
+
   source = io.reader_or_stdin(options.file?.path()).read_all() catch e {
     return complain(:bad_input, "{e}")
   }
@@ -134,10 +148,7 @@ fn main() -> u8 {
     report.solved(round, settled)
   }
 
-  io.write_stdout(output) catch e {
-    return complain(:lost_output, "the output is incomplete: {e}")
-  }
-
+  io.write_stdout(output) catch e { return complain_of_loss(e) }
   if options.csv { warn_on_stderr(round, settled) }
 
   0

@@ -864,3 +864,12 @@ test "with --csv, refused terms and bad input get the same complaint and no tabl
 test "the help shows --csv" with scenarios {
   with_tool(() => { expect run_command("--help").stdout.contains("--csv") })
 }
+
+test "the help is whole lines on standard output, and exits with 0" with scenarios {
+  with_tool(() => {
+    run = run_command(each("--help", "-h"))
+    expect run.exit_code == 0 and run.stderr == ""
+    expect run.stdout.starts_with("usage: round [options] [FILE]\nSolves")
+    expect run.stdout.ends_with("\n  -h, --help\n")
+  })
+}
