@@ -35,7 +35,7 @@ None.
 - A note's term is chosen on exact shares, before rounding. Close to a switch, both terms may give the same whole shares.
 - A switch is a pre-money valuation, in whole cents, with the investment and all other terms unchanged. It's the highest at which the note takes its discount, given the top-up and the other notes' choices at that valuation. That true switch is printed, and marked if the round is refused there, even where an unused pool makes it differ from the one without.
 - With an `unused_pool` above 0, the summary ends with the two pools together, the holdings have an `Unused pool` row above `Employee pool`, which shows only the new shares, even if there are 0, and a cap that leaves those out is a "cap before new pool". Otherwise it's a "cap before pool", and there's no such line or row.
-- A price is shown with at least six places and six significant digits, and a percentage with four places. Shares come from the exact price, not the one that's shown rounded.
+- A price is shown with at least six places and six significant digits, and a percentage with four places.
 - Names may repeat, and so may whole notes. Each entry gets its own row, in the order given.
 - A percentage such as 0.2 or 85 is taken as it's written, with no warning.
 - A name needs at least one character that can be seen. Otherwise it's refused as blank.

@@ -54,7 +54,9 @@ They're JSON, from a file or standard input. This is examples/seed.json:
 - A note's `amount` is all that converts, so add any interest to it. `discount_percent` and `cap` are each optional, and so is `notes`.
 - A discount comes off the round's price. If a SAFE gives a "discount rate" of 85%, its `discount_percent` is 15.
 - A cap's price is the cap divided by the holders' shares, the unused pool, all the notes' shares and the new pool. **Check this against your notes' wording.** If one leaves the new pool out, as a post-money SAFE does, give it `"cap_excludes_pool": true`. That's bad input on a note with no `cap`.
+- **A cap that leaves out the notes' own shares can't be entered.** A pre-money SAFE's cap is worded that way.
 - The notes and the investor round down to whole shares. If the company has very few shares, that can leave them well short of their percentage, or with none at all.
+- Shares come from the exact price. So an amount divided by a printed price, in the report or the CSV, may give a slightly different count.
 
 It exits with 1 if the terms promise the whole company or more, 2 if they can't be read, and 3 if the output can't be written, even if that's just the help.
 
