@@ -252,6 +252,8 @@ fn highest_refused(terms: Terms, take valuations: List<Integer>) -> Integer? {
   }
 
   valuations.sort_with((a, b) => a.compare(b) < 0)
+
+  // The search relies on this order.
   prove every i in 0..valuations.size {
     every j in 0..i { valuations[j].value() <= valuations[i].value() }
   }
@@ -271,10 +273,12 @@ fn highest_refused(terms: Terms, take valuations: List<Integer>) -> Integer? {
       == (refused > 0 and valuations[i].value() <= valuations[refused - 1].value())
   } by {
     if refused > 0 {
+      // The last refused valuation answers for those below it.
       refusal_covers_lower(terms, valuations[i].value(), valuations[refused - 1].value())
     }
 
     if i >= refused {
+      // The first solved one answers for those above it.
       refusal_covers_lower(terms, valuations[refused].value(), valuations[i].value())
     }
   }

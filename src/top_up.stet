@@ -62,9 +62,12 @@ pub fn value(terms: Terms, pre_money: Integer) -> Fraction {
   spec var pool = 0
   spec var scale = 1
   loop {
-    // The SAFEs were added up for a new pool of `pool / scale` cents, which isn't too much.
     invariant scale > 0 and safes.on_cap.value() >= 0
+
+    // The SAFEs were added up for a new pool of `pool / scale` cents.
     invariant solver.stakes.add_up_to(safes, true, cents * scale - pool, scale)
+
+    // That pool isn't too much.
     invariant not solver.is_too_much(terms, cents, safes, pool, scale)
     decreases safes.on_cap.value()
 

@@ -273,7 +273,6 @@ proof fn grows_at_one_scale(terms: Terms, low: Trial, high: Trial) {
     notes_are_not_negative(terms, low)
     notes_keep_order(terms, high, low.pre_money, low, high.pre_money)
     spec rate = (hundred_percent - terms.pool_percent.units) * low.scale
-    prove terms.pool_percent.units * terms.investor.amount.units * low.scale >= 0
     slower_growth(
       low_notes * hundred_percent,
       high_notes * hundred_percent,
