@@ -47,12 +47,13 @@ They're JSON, from a file or standard input. This is examples/seed.json:
 ```
 
 - Amounts are dollars, with up to two decimal places. More are bad input even if they're zeros, so `500.000` can't be mistaken for half a million. But **`500.00` is still $500.** A number with an exponent, such as `1.234e6`, only has to come to whole cents.
-- Percentages may have four decimal places, and any zeros after those.
-- `pre_money` values the holders' shares, any unused pool, the notes and the new pool together, so neither the notes nor the pool dilutes the investor.
+- Percentages may have four decimal places, and any zeros after those. They're taken as written, with no warning, so `0.2` is 0.2%.
+- A field that isn't known is bad input. Names may repeat, and so may whole notes, and each entry gets its own row.
+- `pre_money` values the holders' shares, any unused pool, the notes and the new pool together, so the notes and the new pool dilute only the holders and the unused pool.
 - `pool_percent` is the least part of the company that the unused pool and the new pool make up together after the round.
 - `unused_pool` is optional. It's the whole number of shares that are reserved for employees and not yet granted or promised. List granted and promised options under `holders`, where nothing counts toward the pool.
 - A note's `amount` is all that converts, so add any interest to it. `discount_percent` and `cap` are each optional, and so is `notes`.
-- A discount comes off the round's price. If a SAFE gives a "discount rate" of 85%, its `discount_percent` is 15.
+- A discount comes off the round's price. With none, that term is the round's own price. If a SAFE gives a "discount rate" of 85%, its `discount_percent` is 15.
 - A cap's price is the cap divided by the holders' shares, the unused pool, all the notes' shares and the new pool. **Check this against your notes' wording.** If one leaves the new pool out, as a post-money SAFE does, give it `"cap_excludes_pool": true`. That's bad input on a note with no `cap`.
 - **A cap that leaves out the notes' own shares can't be entered.** A pre-money SAFE's cap is worded that way.
 - The notes and the investor round down to whole shares. If the company has very few shares, that can leave them well short of their percentage, or with none at all.
@@ -125,7 +126,7 @@ Employee pool,new pool,1508325,10.0000,,
 - Any warnings go to standard error, so they aren't in the saved file. Pass them on with it.
 - Exit codes and complaints are the same as without `--csv`. Refused terms and bad input give no table.
 - Names are written as in the report. But a spreadsheet may run one that begins with `=`, `+`, `-` or `@`, after any spaces, as a formula. So its cell begins with a `'`, which the spreadsheet may show.
-- A name with a comma, a semicolon or a double quote goes in double quotes.
+- A name with a comma, a semicolon or a double quote goes in double quotes. No other name is guarded or quoted, so a spreadsheet may take `007` for a number.
 - The file is UTF-8, with commas between cells. If your spreadsheet guesses otherwise, choose those as you import it.
 
 ## What's proved
