@@ -72,8 +72,8 @@ fn expect_summary(rows: [List<Str>], terms: Terms, price: Ratio) {
   expect read_cents(rows[2][1]) == cents(terms.pre_money).add(cents(terms.investor.amount))
 }
 
-fn expect_pool_line(line: [Str], holdings: [List<Str>]) {
-  [.., unused_row, new_row, total_row] = holdings else panic("the holdings have too few rows")
+fn expect_pool_line(line: [Str], rows: [List<Str>]) {
+  [.., unused_row, new_row, total_row] = rows else panic("the holdings have too few rows")
   reserved = read_shares(unused_row[2]).add(read_shares(new_row[2]))
   part = between(line[1], "(", ")")
   expect line == ["Pool after the round", "{reserved.decimal().with_commas()} ({part})"]
@@ -192,13 +192,13 @@ fn payment_cells(amount: Str, price: Str) -> List<Text> {
 }
 
 fn expect_same_in_csv(text: Str, terms: Terms, tables: [List<List<Str>>]) {
-  (holdings, total_row) = (tables[1][1..tables[1].size - 1], tables[1][tables[1].size - 1])
+  (reported, total_row) = (tables[1][1..tables[1].size - 1], tables[1][tables[1].size - 1])
   rows = csv.rows(text, ',')
-  expect rows.size == holdings.size + 1
+  expect rows.size == reported.size + 1
   expect rows[0] == ["holder", "kind", "shares", "percent", "amount", "price"]
 
   var sum = Integer.from_int(0)
-  for at, holding in holdings {
+  for at, holding in reported {
     payment: List<Text> = match holding[1] {
       "note" => {
         conversion = tables[2][1 + at - terms.holders.size]

@@ -3,21 +3,21 @@ import big { Integer }
 import unicode
 import ./cap_table { CapTable }
 import ./figures
-import ./report { Holding }
+import ./holdings { Holding }
 import ./terms { Terms }
 
 const header = "holder,kind,shares,percent,amount,price\n"
 
 pub fn holdings_csv(terms: Terms, settled: CapTable) -> Text {
-  proved require report.is_table_for(terms, settled)
+  proved require holdings.is_table_for(terms, settled)
 
   // After the header, each of the report's holdings has one line, in order, and there's no other.
   claim result.bytes
     == header.bytes
-      + report.holdings(terms, settled).flat_map(holding => line(holding, settled.total).bytes)
+      + holdings.list(terms, settled).flat_map(holding => line(holding, settled.total).bytes)
 
   var text: Text = header
-  for holding in report.holdings(terms, settled) { text.add(line(holding, settled.total)) }
+  for holding in holdings.list(terms, settled) { text.add(line(holding, settled.total)) }
   text
 }
 

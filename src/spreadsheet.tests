@@ -1,5 +1,6 @@
 // These tests are about names. The figures are held against the report's in report.tests.
 import csv
+import ./report
 import ./samples { dollar_round }
 import ./terms { Holder, Investor, Name, Note }
 
