@@ -13,6 +13,7 @@ pub table Kind | label: Str {
   pool         | "new pool"
 }
 
+// The notes and the investor are the buyers, and only they have a payment.
 pub data Holding { name: Str, kind: Kind, shares: Integer, payment: Payment? = none }
 
 // A buyer's money, and its exact price in cents. That's borrowed, since it can be very long.

@@ -8,11 +8,12 @@ import io
 import json
 import scan
 import system
-import ./cap_table { CapTable }
+import ./cap_table
+import ./holdings { Holding }
 import ./report
 import ./rounding
 import ./spreadsheet
-import ./terms { Terms }
+import ./terms
 
 // Solves a funding round's share price, with converting notes and a new employee pool.
 // Reads the terms as JSON, from FILE or standard input:
@@ -64,14 +65,13 @@ fn describe_mistake(mistake: json.Error, source: [u8]) -> Text {
 }
 
 // The CSV has standard output to itself, but a buyer's loss still mustn't go unmentioned.
-fn warn_on_stderr(round: Terms, settled: CapTable) {
-  claim io.print_error.calls.size
-    == if rounding.buyers_to_warn_of(round, settled).is_empty() { 0 } else { 1 }
+fn warn_on_stderr(rows: [Holding]) {
+  claim io.print_error.calls.size == if rounding.buyers_to_warn_of(rows).is_empty() { 0 } else { 1 }
   claim before io.print_error(printed) {
-    printed == report.warnings(rounding.buyers_to_warn_of(round, settled)).trim_suffix("\n")
+    printed == report.warnings(rounding.buyers_to_warn_of(rows)).trim_suffix("\n")
   }
 
-  warned_of = rounding.buyers_to_warn_of(round, settled)
+  warned_of = rounding.buyers_to_warn_of(rows)
   if not warned_of.is_empty() { io.print_error(report.warnings(warned_of).trim_suffix("\n")) }
 }
 
@@ -90,10 +90,12 @@ fn main() -> u8 {
     })
       or any cli.read<Options> returned asked {
         if asked.csv {
-          any spreadsheet.holdings_csv(given, answer) returned text {
-            written == text.bytes
-              and terms.parse returned given
-              and cap_table.settle(given) returned answer
+          any spreadsheet.holdings_csv(listed, total) returned text {
+            written == text.bytes and any cap_table.settle(given) returned answer {
+              terms.parse returned given
+                and listed == holdings.list(given, answer)
+                and total == answer.total
+            }
           }
         } else {
           any report.solved(given, answer) returned text {
@@ -106,8 +108,8 @@ fn main() -> u8 {
   }
 
   // Nobody is handed a CSV without its round's warnings.
-  claim after spreadsheet.holdings_csv(given, answer) returned _ {
-    warn_on_stderr(given, answer) called or io.write_stdout failed _
+  claim after spreadsheet.holdings_csv(listed, _) returned _ {
+    warn_on_stderr(listed) called or io.write_stdout failed _
   }
 
   // Nothing goes to standard output in any other way, so lost output always exits with 3. The
@@ -142,14 +144,15 @@ fn main() -> u8 {
     return complain(:refused, report.refusal(round, e.split))
   }
 
+  rows = holdings.list(round, settled)
   output = if options.csv {
-    spreadsheet.holdings_csv(round, settled)
+    spreadsheet.holdings_csv(rows, settled.total)
   } else {
     report.solved(round, settled)
   }
 
   io.write_stdout(output) catch e { return complain_of_loss(e) }
-  if options.csv { warn_on_stderr(round, settled) }
+  if options.csv { warn_on_stderr(rows) }
 
   0
 }

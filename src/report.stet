@@ -5,23 +5,23 @@ import ./cap_table { CapTable, ConvertedNote }
 import ./conversion { Term }
 import ./figures
 import ./fraction
-import ./holdings { is_table_for }
+import ./holdings { Holding, is_table_for }
 import ./ownership { Split }
-import ./rounding { Buyer }
+import ./rounding { loses_over_one_percent }
 import ./switching { Switch }
 import ./terms { Amount, Note, Terms }
 
 pub fn solved(terms: Terms, settled: CapTable) -> Text {
   proved require is_table_for(terms, settled)
 
-  claim if not rounding.buyers_to_warn_of(terms, settled).is_empty() {
-    result.ends_with(warnings(rounding.buyers_to_warn_of(terms, settled)))
-  }
+  spec buyers = rounding.buyers_to_warn_of(holdings.list(terms, settled))
+  claim if not buyers.is_empty() { result.ends_with(warnings(buyers)) }
 
-  var sections: List<Text> = [summary(terms, settled), holdings_table(terms, settled)]
+  rows = holdings.list(terms, settled)
+  var sections: List<Text> = [summary(terms, settled), holdings_table(rows, settled.total)]
   if not terms.notes.is_empty() { sections.push(conversions(terms, settled)) }
 
-  warned_of = rounding.buyers_to_warn_of(terms, settled)
+  warned_of = rounding.buyers_to_warn_of(rows)
   if not warned_of.is_empty() { sections.push(warnings(warned_of)) }
   sections.join("\n")
 }
@@ -60,17 +60,16 @@ fn summary(terms: Terms, settled: CapTable) -> Text {
   unicode.format_table(rows, [])
 }
 
-fn holdings_table(terms: Terms, settled: CapTable) -> Text {
-  proved require is_table_for(terms, settled)
+fn holdings_table(rows: [Holding], total: Integer) -> Text {
+  proved require total.value() > 0, every row in rows { row.is_sound() }
 
-  total = settled.total
-  var rows: List<List<Text>> = [["Holder", "Kind", "Shares", "Ownership"]]
-  for row in holdings.list(terms, settled) {
-    rows.push(cells(row.name, row.kind.label, row.shares, total))
+  var lines: List<List<Text>> = [["Holder", "Kind", "Shares", "Ownership"]]
+  for row in rows {
+    lines.push(cells(row.name, row.kind.label, row.shares, total))
   }
 
-  rows.push(cells("Total", "", total, total))
-  unicode.format_table(rows, [:left, :left, :right, :right])
+  lines.push(cells("Total", "", total, total))
+  unicode.format_table(lines, [:left, :left, :right, :right])
 }
 
 fn cells(name: Str, kind: Str, shares: Integer, total: Integer) -> List<Text> {
@@ -122,8 +121,8 @@ fn describe_switch(terms: Terms, converted: ConvertedNote, found: Switch?) -> Te
   "to {other_term} at {valuation} or less{warning}"
 }
 
-pub fn warnings(buyers: [Buyer]) -> Text {
-  proved require buyers.size > 0, every buyer in buyers { buyer.loses_over_one_percent() }
+pub fn warnings(buyers: [Holding]) -> Text {
+  proved require buyers.size > 0, every buyer in buyers { loses_over_one_percent(buyer) }
 
   // As a table of one column, they show a name's control characters just as the other tables do.
   rows: List<List<Text>> = buyers.map(buyer => [describe_loss(buyer)])
@@ -131,9 +130,10 @@ pub fn warnings(buyers: [Buyer]) -> Text {
     + "Split the existing shares before the round to make these losses smaller.\n"
 }
 
-fn describe_loss(buyer: Buyer) -> Text {
-  proved require buyer.loses_over_one_percent()
+fn describe_loss(buyer: Holding) -> Text {
+  proved require loses_over_one_percent(buyer)
 
-  loss = figures.dollars(buyer.loss_rounded_up())
-  "Warning: {buyer.name} loses {loss} of {figures.amount(buyer.amount)} to rounding."
+  payment = buyer.payment else never
+  loss = figures.dollars(rounding.loss_rounded_up(payment, buyer.shares))
+  "Warning: {buyer.name} loses {loss} of {figures.amount(payment.amount)} to rounding."
 }

@@ -235,7 +235,8 @@ fn expect_true_report(terms: Terms) -> List<Integer> {
   expect_summary(tables[0], terms, exact.price)
   expect_holdings(tables[1], terms, exact)
   if terms.unused_pool > 0 { expect_pool_line(tables[0][3], tables[1]) }
-  expect_same_in_csv(spreadsheet.holdings_csv(terms, settled), terms, tables)
+  csv_text = spreadsheet.holdings_csv(holdings.list(terms, settled), settled.total)
+  expect_same_in_csv(csv_text, terms, tables)
   if terms.notes.is_empty() { return [] }
 
   var switches = List<Integer>()

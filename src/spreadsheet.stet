@@ -1,23 +1,19 @@
-// The report's holdings as one CSV table, for a spreadsheet.
+// The holdings as one CSV table, for a spreadsheet.
 import big { Integer }
 import unicode
-import ./cap_table { CapTable }
 import ./figures
 import ./holdings { Holding }
-import ./terms { Terms }
 
 const header = "holder,kind,shares,percent,amount,price\n"
 
-pub fn holdings_csv(terms: Terms, settled: CapTable) -> Text {
-  proved require holdings.is_table_for(terms, settled)
+pub fn holdings_csv(rows: [Holding], total: Integer) -> Text {
+  proved require total.value() > 0, every row in rows { row.is_sound() }
 
-  // After the header, each of the report's holdings has one line, in order, and there's no other.
-  claim result.bytes
-    == header.bytes
-      + holdings.list(terms, settled).flat_map(holding => line(holding, settled.total).bytes)
+  // After the header, each holding has one line, in order, and there's no other.
+  claim result.bytes == header.bytes + rows.flat_map(row => line(row, total).bytes)
 
   var text: Text = header
-  for holding in holdings.list(terms, settled) { text.add(line(holding, settled.total)) }
+  for row in rows { text.add(line(row, total)) }
   text
 }
 

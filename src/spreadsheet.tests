@@ -1,8 +1,9 @@
 // These tests are about names. The figures are held against the report's in report.tests.
 import csv
+import ./cap_table
 import ./report
 import ./samples { dollar_round }
-import ./terms { Holder, Investor, Name, Note }
+import ./terms { Holder, Investor, Name, Note, Terms }
 
 // Both holders, both notes and the investor get the name.
 fn round_with_name(name: Name) -> Terms {
@@ -14,7 +15,10 @@ fn round_with_name(name: Name) -> Terms {
   }
 }
 
-fn csv_for(terms: Terms) -> Text { holdings_csv(terms, cap_table.settle(terms)) }
+fn csv_for(terms: Terms) -> Text {
+  settled = cap_table.settle(terms)
+  holdings_csv(holdings.list(terms, settled), settled.total)
+}
 
 test "a name is quoted just when it has a comma, a semicolon or a double quote" {
   (name, cell) = each(
