@@ -1,5 +1,5 @@
 import ./model
-import ./samples { Sketch, angel, dollar_round, max_model_notes }
+import ./samples { Sketch, angel, dollar_round, max_model_notes, safe_round }
 import ./terms { Investor }
 
 // The shares of each note, and then the investor's, the new pool's and the total.
@@ -51,14 +51,7 @@ test "a pool or a note can be too much by itself" {
 
 test "unused shares are topped up, and a cap that excludes the pool still covers them" {
   // $500,000 on a $5,000,000 cap is a tenth of 6,260,000 + 400,000 + 740,000 shares.
-  terms = Terms {
-    ..dollar_round,
-    unused_pool: 400_000,
-    holders: [Holder { name: "Ada", shares: 6_260_000 }],
-    notes: [Note { name: "Safe", amount: 500_000, cap: 5_000_000, cap_excludes_pool: true }],
-  }
-
-  expect counts(terms) == "740000 2000000 600000 10000000"
+  expect counts(safe_round) == "740000 2000000 600000 10000000"
 }
 
 test "no share is added to unused shares that reach the percentage, and none is cut" {

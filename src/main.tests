@@ -1,6 +1,6 @@
 // These tests run the real main on a simulated machine.
 import server/scenarios { CommandResult, run_command }
-import ./samples { dollar_round, seed_round, seed_with_shares }
+import ./samples { dollar_round, safe_round, seed_round, seed_source, seed_with_shares }
 import ./terms { Amount, Holder, Investor, Name, Note, Terms, UnusedShares }
 
 fn with_tool(scene: fn()) {
@@ -219,15 +219,6 @@ const seed_report = """
 
   """
 
-const seed_source = """
-  \{"pre_money": 12000000, "investor": \{"name": "Birch Capital", "amount": 3000000},
-   "pool_percent": 10,
-   "holders": [\{"name": "Ada", "shares": 5000000}, \{"name": "Ben", "shares": 4000000}],
-   "notes": [\{"name": "Angel", "amount": 500000, "discount_percent": 20, "cap": 5000000},
-             \{"name": "Bridge", "amount": 250000, "discount_percent": 15, "cap": 14000000},
-             \{"name": "Uncle Joe", "amount": 50000, "discount_percent": 10}]}
-  """
-
 test "a point between thousands is bad input" with scenarios {
   (from, to, place) = each(
     (`"amount": 500000`, `"amount": 500.000`, "notes[0].amount"),
@@ -307,13 +298,6 @@ test "an unused pool is topped up to its percentage" with scenarios {
 }
 
 test "a post-money SAFE's cap covers the unused pool" with scenarios {
-  round = Terms {
-    ..dollar_round,
-    unused_pool: 400_000,
-    holders: [Holder { name: "Ada", shares: 6_260_000 }],
-    notes: [Note { name: "Safe", amount: 500_000, cap: 5_000_000, cap_excludes_pool: true }],
-  }
-
   expected = """
     Price per share       $1.000000 (exactly $1)
     Pre-money valuation   $8,000,000
@@ -332,7 +316,7 @@ test "a post-money SAFE's cap covers the unused pool" with scenarios {
     Safe  $500,000  $0.675676  $5,000,000 cap before new pool  to round price at $5,477,477.47 or less
 
     """
-  expect_solved(round, expected)
+  expect_solved(safe_round, expected)
 }
 
 // The seed round, with both of its caps leaving out the new pool.
@@ -625,11 +609,8 @@ test "--csv prints the holdings and nothing else" with scenarios {
 
 test "--csv may come before or after the file's name" with scenarios {
   round = Terms {
-    ..dollar_round,
-    investor: Investor { name: "Fund II, L.P.", amount: 2_000_000 },
-    unused_pool: 400_000,
-    holders: [Holder { name: "Ada", shares: 6_260_000 }],
-    notes: [Note { name: "Safe", amount: 500_000, cap: 5_000_000, cap_excludes_pool: true }],
+    ..safe_round,
+    investor: Investor { ..safe_round.investor, name: "Fund II, L.P." },
   }
 
   expected = """

@@ -16,17 +16,15 @@ pub const dollar_round = Terms {
   notes: [angel, Note { name: "Uncle", amount: 400_000, discount_percent: 20, cap: 9_000_000 }],
 }
 
-// The terms in examples/seed.json.
-pub const seed_round = Terms {
-  pre_money: 12_000_000,
-  investor: Investor { name: "Birch Capital", amount: 3_000_000 },
-  pool_percent: 10,
-  holders: [Holder { name: "Ada", shares: 5_000_000 }, Holder { name: "Ben", shares: 4_000_000 }],
-  notes: [
-    Note { name: "Angel", amount: 500_000, discount_percent: 20, cap: 5_000_000 },
-    Note { name: "Bridge", amount: 250_000, discount_percent: 15, cap: 14_000_000 },
-    Note { name: "Uncle Joe", amount: 50_000, discount_percent: 10 },
-  ],
+// README.md's two rounds.
+pub const seed_source: Str = embed "../examples/seed.json"
+const safe_source: Str = embed "../examples/safe.json"
+
+pub const seed_round = read_example(seed_source)
+pub const safe_round = read_example(safe_source)
+
+fn read_example(source: Str) -> Terms {
+  terms.parse(source) catch e { panic("{e}") }
 }
 
 pub fn seed_with_shares(ada: ShareCount, ben: ShareCount) -> Terms {
