@@ -1,10 +1,25 @@
 // These tests run the real main on a simulated machine.
-import server/scenarios { CommandResult, run_command }
+import server/scenarios { CommandResult }
 import ./samples { dollar_round, safe_round, seed_round, seed_source, seed_with_shares }
 import ./terms { Amount, Holder, Investor, Name, Note, Terms, UnusedShares }
 
-fn with_tool(scene: fn()) {
-  scenarios.run(main, autostart: false, files: [("terms.json", json.encode(dollar_round))], scene)
+with scenarios
+
+fn run(arguments: Str = "", input: [u8] = [], files: [(Str, [u8])] = []) -> CommandResult {
+  var outcome: CommandResult? = none
+  scenarios.run(main, autostart: false, files: files, () => {
+    outcome = scenarios.run_command(arguments, input)
+  })
+
+  outcome else panic("the command wasn't run")
+}
+
+fn run_on(round: Terms, arguments: Str = "") -> CommandResult { run(arguments, json.encode(round)) }
+
+fn printed(stdout: Str) -> CommandResult { CommandResult { stdout } }
+
+fn bad_input(message: Str) -> CommandResult {
+  CommandResult { exit_code: 2, stderr: "round: {message}\n" }
 }
 
 const dollar_report = """
@@ -27,39 +42,28 @@ const dollar_report = """
 
   """
 
-test "the terms come from a file or from standard input" with scenarios {
-  with_tool(() => {
-    expect run_command("terms.json") == CommandResult { stdout: dollar_report }
-    expect run_command("", input: json.encode(dollar_round))
-      == CommandResult { stdout: dollar_report }
-    expect run_command("-", input: json.encode(dollar_round))
-      == CommandResult { stdout: dollar_report }
-  })
+test "the terms come from a file or from standard input" {
+  source = json.encode(dollar_round)
+  expect run("terms.json", files: [("terms.json", source)]) == printed(dollar_report)
+  expect run(input: source) == printed(dollar_report)
+  expect run("-", input: source) == printed(dollar_report)
 }
 
-test "each kind of note is described in its own words" with scenarios {
+test "each kind of note is described in its own words" {
   notes: List<Note> = [
     Note { name: "Plain", amount: 1_000 },
     Note { name: "Early", amount: 1_000, cap: 100_000 },
     Note { name: "Safe", amount: 500_000, cap: 3_500_000, cap_excludes_pool: true },
   ]
   round = Terms { ..dollar_round, notes, holders: [Holder { name: "Ada", shares: 5_919_000 }] }
-  with_tool(() => {
-    expect run_command("", input: json.encode(round)).stdout.lines().last_items(3).join("\n") == """
-      Plain    $1,000   $1.000000  round price                 never (no cap)
-      Early    $1,000  $0.0125000  $100,000 cap                to round price at $100,000 or less (round refused there)
-      Safe   $500,000   $0.500000  $3,500,000 cap before pool  to round price at $4,111,111.11 or less
-      """
-  })
+  expect run_on(round).stdout.lines().last_items(3).join("\n") == """
+    Plain    $1,000   $1.000000  round price                 never (no cap)
+    Early    $1,000  $0.0125000  $100,000 cap                to round price at $100,000 or less (round refused there)
+    Safe   $500,000   $0.500000  $3,500,000 cap before pool  to round price at $4,111,111.11 or less
+    """
 }
 
-fn expect_solved(round: Terms, stdout: Str) {
-  with_tool(() => {
-    expect run_command("", input: json.encode(round)) == CommandResult { stdout }
-  })
-}
-
-test "a round with 100 shares is solved, and says what each buyer lost" with scenarios {
+test "a round with 100 shares is solved, and says what each buyer lost" {
   expected = """
     Price per share       $89,503.267974 (exactly $13694000/153)
     Pre-money valuation   $12,000,000
@@ -87,10 +91,10 @@ test "a round with 100 shares is solved, and says what each buyer lost" with sce
     Split the existing shares before the round to make these losses smaller.
 
     """
-  expect_solved(seed_with_shares(60, 40), expected)
+  expect run_on(seed_with_shares(60, 40)) == printed(expected)
 }
 
-test "buyers who lose little are left out of the warnings" with scenarios {
+test "buyers who lose little are left out of the warnings" {
   expected = """
     Price per share       $8,950.326797 (exactly $1369400/153)
     Pre-money valuation   $12,000,000
@@ -116,7 +120,7 @@ test "buyers who lose little are left out of the warnings" with scenarios {
     Split the existing shares before the round to make these losses smaller.
 
     """
-  expect_solved(seed_with_shares(600, 400), expected)
+  expect run_on(seed_with_shares(600, 400)) == printed(expected)
 }
 
 fn round_at_9900_a_share(amount: Amount) -> Terms {
@@ -128,7 +132,7 @@ fn round_at_9900_a_share(amount: Amount) -> Terms {
   }
 }
 
-test "a loss of exactly 1% gets no warning" with scenarios {
+test "a loss of exactly 1% gets no warning" {
   expected = """
     Price per share       $9,900.000000 (exactly $9900)
     Pre-money valuation   $990,000
@@ -141,10 +145,10 @@ test "a loss of exactly 1% gets no warning" with scenarios {
     Total                       101  100.0000%
 
     """
-  expect_solved(round_at_9900_a_share(10_000), expected)
+  expect run_on(round_at_9900_a_share(10_000)) == printed(expected)
 }
 
-test "a loss of a cent more gets a warning" with scenarios {
+test "a loss of a cent more gets a warning" {
   expected = """
     Price per share       $9,900.000000 (exactly $9900)
     Pre-money valuation   $990,000
@@ -160,41 +164,30 @@ test "a loss of a cent more gets a warning" with scenarios {
     Split the existing shares before the round to make these losses smaller.
 
     """
-  expect_solved(round_at_9900_a_share(10_000.01), expected)
+  expect run_on(round_at_9900_a_share(10_000.01)) == printed(expected)
 }
 
-test "a refusal says who was promised what" with scenarios {
-  with_tool(() => {
-    expect run_command("", input: json.encode(Terms { ..dollar_round, pool_percent: 70 }))
-      == CommandResult {
-        exit_code: 1,
-        stderr: "round: the terms promise 105.0000% of the company (investor 20.0000%, "
-          + "notes 15.0000%, pool 70.0000%), which leaves nothing for the existing holders\n",
-      }
-  })
+test "a refusal says who was promised what" {
+  expect run_on(Terms { ..dollar_round, pool_percent: 70 }) == CommandResult {
+    exit_code: 1,
+    stderr: "round: the terms promise 105.0000% of the company (investor 20.0000%, "
+      + "notes 15.0000%, pool 70.0000%), which leaves nothing for the existing holders\n",
+  }
 }
 
-fn bad_input(message: Str) -> CommandResult {
-  CommandResult { exit_code: 2, stderr: "round: {message}\n" }
+test "input that can't be read exits with 2" {
+  expect run("x") == bad_input(`"x": no such file or folder`)
+  expect run(input: `{}`) == bad_input(`"pre_money": is needed`)
+  expect run(input: "\{\n\"pre_money\": $8}")
+    == bad_input("line 2, column 14: the terms aren't valid JSON")
 }
 
-test "input that can't be read exits with 2" with scenarios {
-  with_tool(() => {
-    expect run_command("x") == bad_input(`"x": no such file or folder`)
-    expect run_command("", input: `{}`) == bad_input(`"pre_money": is needed`)
-    expect run_command("", input: "\{\n\"pre_money\": $8}")
-      == bad_input("line 2, column 14: the terms aren't valid JSON")
-  })
-}
-
-test "a forgotten cap is bad input, even in terms that would be refused" with scenarios {
+test "a forgotten cap is bad input, even in terms that would be refused" {
   source = json.encode(Terms { ..seed_round, pool_percent: each(10, 80) })
   (place, cap) = each(("notes[0]", `"cap":5000000.00,`), ("notes[1]", `"cap":14000000.00,`))
   no_cap = each("", `"cap":null,`)
   input = source.replace(cap + `"cap_excludes_pool":false`, no_cap + `"cap_excludes_pool":true`)
-  with_tool(() => {
-    expect run_command("", input: input) == bad_input("\"{place}\": cap_excludes_pool needs a cap")
-  })
+  expect run(input: input) == bad_input("\"{place}\": cap_excludes_pool needs a cap")
 }
 
 const seed_report = """
@@ -219,19 +212,17 @@ const seed_report = """
 
   """
 
-test "a point between thousands is bad input" with scenarios {
+test "a point between thousands is bad input" {
   (from, to, place) = each(
     (`"amount": 500000`, `"amount": 500.000`, "notes[0].amount"),
     (`"cap": 5000000`, `"cap": 750.000`, "notes[0].cap"),
     ("12000000", "12000000.0000", "pre_money"),
   )
-  with_tool(() => {
-    expect run_command(each("", "--csv"), input: seed_source.replace(from, to))
-      == bad_input("\"{place}\": must have at most 2 digits after the point")
-  })
+  expect run(each("", "--csv"), input: seed_source.replace(from, to))
+    == bad_input("\"{place}\": must have at most 2 digits after the point")
 }
 
-test "an exponent, a percentage or a name may have more digits after a point" with scenarios {
+test "an exponent, a percentage or a name may have more digits after a point" {
   input = seed_source
     .replace("12000000", "12000000.00")
     .replace("3000000", "3.125e6")
@@ -260,17 +251,15 @@ test "an exponent, a percentage or a name may have more digits after a point" wi
     Fund 500.000      $50,000  $0.893783  10% discount    never (no cap)
 
     """
-  with_tool(() => {
-    expect run_command("", input: input) == CommandResult { stdout: expected }
-  })
+  expect run(input: input) == printed(expected)
 }
 
-test "a note with no cap may say that it doesn't leave out the pool" with scenarios {
+test "a note with no cap may say that it doesn't leave out the pool" {
   expect json.encode(seed_round).contains(`"discount_percent":10.0000,"cap_excludes_pool":false`)
-  expect_solved(seed_round, seed_report)
+  expect run_on(seed_round) == printed(seed_report)
 }
 
-test "an unused pool is topped up to its percentage" with scenarios {
+test "an unused pool is topped up to its percentage" {
   expected = """
     Price per share       $0.994481 (exactly $6847/6885)
     Pre-money valuation   $12,000,000
@@ -294,10 +283,10 @@ test "an unused pool is topped up to its percentage" with scenarios {
     Uncle Joe   $50,000  $0.895033  10% discount    never (no cap)
 
     """
-  expect_solved(Terms { ..seed_round, unused_pool: 1_000_000 }, expected)
+  expect run_on(Terms { ..seed_round, unused_pool: 1_000_000 }) == printed(expected)
 }
 
-test "a post-money SAFE's cap covers the unused pool" with scenarios {
+test "a post-money SAFE's cap covers the unused pool" {
   expected = """
     Price per share       $1.000000 (exactly $1)
     Pre-money valuation   $8,000,000
@@ -316,7 +305,7 @@ test "a post-money SAFE's cap covers the unused pool" with scenarios {
     Safe  $500,000  $0.675676  $5,000,000 cap before new pool  to round price at $5,477,477.47 or less
 
     """
-  expect_solved(safe_round, expected)
+  expect run_on(safe_round) == printed(expected)
 }
 
 // The seed round, with both of its caps leaving out the new pool.
@@ -325,7 +314,7 @@ fn seed_with_safes(unused_pool: UnusedShares) -> Terms {
   Terms { ..seed_round, notes, unused_pool }
 }
 
-test "the top-up and the SAFEs are solved together" with scenarios {
+test "the top-up and the SAFEs are solved together" {
   expected = """
     Price per share       $1.000036 (exactly $27847/27846)
     Pre-money valuation   $12,000,000
@@ -349,10 +338,10 @@ test "the top-up and the SAFEs are solved together" with scenarios {
     Uncle Joe   $50,000  $0.900032  10% discount                    never (no cap)
 
     """
-  expect_solved(seed_with_safes(1_000_000), expected)
+  expect run_on(seed_with_safes(1_000_000)) == printed(expected)
 }
 
-test "a pool that needs no top-up may need one at a switch" with scenarios {
+test "a pool that needs no top-up may need one at a switch" {
   expected = """
     Price per share       $1.521444 (exactly $19937/13104)
     Pre-money valuation   $18,000,000
@@ -376,10 +365,10 @@ test "a pool that needs no top-up may need one at a switch" with scenarios {
     Uncle Joe   $50,000  $1.369299  10% discount                     never (no cap)
 
     """
-  expect_solved(Terms { ..seed_with_safes(1_400_000), pre_money: 18_000_000 }, expected)
+  expect run_on(Terms { ..seed_with_safes(1_400_000), pre_money: 18_000_000 }) == printed(expected)
 }
 
-test "notes on the same terms share a switch, whatever their amounts" with scenarios {
+test "notes on the same terms share a switch, whatever their amounts" {
   safe = Note {
     name: "A",
     amount: 250_000,
@@ -432,10 +421,10 @@ test "notes on the same terms share a switch, whatever their amounts" with scena
     F       $75,000  $0.802936  $10,000,000 cap before new pool  to discount at $12,025,381.72 or less
 
     """
-  expect_solved(round, expected)
+  expect run_on(round) == printed(expected)
 }
 
-test "a marked switch and the warnings follow their rules with an unused pool" with scenarios {
+test "a marked switch and the warnings follow their rules with an unused pool" {
   round = Terms {
     ..dollar_round,
     unused_pool: 10,
@@ -470,10 +459,10 @@ test "a marked switch and the warnings follow their rules with an unused pool" w
     Split the existing shares before the round to make these losses smaller.
 
     """
-  expect_solved(round, expected)
+  expect run_on(round) == printed(expected)
 }
 
-test "an unused pool of 0 isn't mentioned" with scenarios {
+test "an unused pool of 0 isn't mentioned" {
   expected = """
     Price per share       $1.011147 (exactly $27847/27540)
     Pre-money valuation   $12,000,000
@@ -495,36 +484,28 @@ test "an unused pool of 0 isn't mentioned" with scenarios {
     Uncle Joe   $50,000  $0.910033  10% discount                never (no cap)
 
     """
-  expect_solved(seed_with_safes(0), expected)
+  expect run_on(seed_with_safes(0)) == printed(expected)
 }
 
-test "a refusal is the same with an unused pool as without" with scenarios {
+test "a refusal is the same with an unused pool as without" {
   round = Terms { ..seed_with_safes(each(0, 50_000_000)), pool_percent: 75 }
-  with_tool(() => {
-    expect run_command("", input: json.encode(round)) == CommandResult {
-      exit_code: 1,
-      stderr: "round: the terms promise 101.4978% of the company (investor 20.0000%, "
-        + "notes 6.4978%, pool 75.0000%), which leaves nothing for the existing holders\n",
-    }
-  })
+  expect run_on(round) == CommandResult {
+    exit_code: 1,
+    stderr: "round: the terms promise 101.4978% of the company (investor 20.0000%, "
+      + "notes 6.4978%, pool 75.0000%), which leaves nothing for the existing holders\n",
+  }
 }
 
-test "a negative unused pool is bad input" with scenarios {
+test "a negative unused pool is bad input" {
   input = json.encode(seed_round).replace(`"unused_pool":0`, `"unused_pool":-1`)
-  with_tool(() => {
-    expect run_command("", input: input) == bad_input(`"unused_pool": can't be negative`)
-  })
+  expect run(input: input) == bad_input(`"unused_pool": can't be negative`)
 }
 
-test "a byte-order mark isn't counted as a column" with scenarios {
-  with_tool(() => {
-    expect run_command("", input: "\u{feff}\{x}")
-      == bad_input("line 1, column 2: the terms aren't valid JSON")
-  })
+test "a byte-order mark isn't counted as a column" {
+  expect run(input: "\u{feff}\{x}") == bad_input("line 1, column 2: the terms aren't valid JSON")
 }
 
-test "a syntax error is placed where an editor shows it" (blank_lines: u8?, letters: u8)
-    with scenarios {
+test "a syntax error is placed where an editor shows it" (blank_lines: u8?, letters: u8) {
   mark = each("", "\u{feff}")
   lines_above = Int(blank_lines else 0)
   above = each("\n", "\r\n").repeat(lines_above)
@@ -532,30 +513,24 @@ test "a syntax error is placed where an editor shows it" (blank_lines: u8?, lett
 
   // A bracket and two quotes come before the dollar sign too.
   place = "line {lines_above + 1}, column {Int(letters) + 4}"
-  with_tool(() => {
-    expect run_command("", input: "{mark}{above}[\"{word}\"$]")
-      == bad_input("{place}: the terms aren't valid JSON")
-  })
+  expect run(input: "{mark}{above}[\"{word}\"$]")
+    == bad_input("{place}: the terms aren't valid JSON")
 }
 
-test "the terms shown by --help can be solved" with scenarios {
-  with_tool(() => {
-    help = run_command("--help").stdout
-    start = help.find('{') else panic("the help has a sample")
-    end = help.find_last('}') else panic("the help has a sample")
-    stdout = run_command("", input: help[start..=end]).stdout
-    expect stdout.contains("(exactly $1)") and stdout.contains("Unused pool")
-  })
+test "the terms shown by --help can be solved" {
+  help = run("--help").stdout
+  start = help.find('{') else panic("the help has a sample")
+  end = help.find_last('}') else panic("the help has a sample")
+  stdout = run(input: help[start..=end]).stdout
+  expect stdout.contains("(exactly $1)") and stdout.contains("Unused pool")
 }
 
-test "a name can't add a line to the report" with scenarios {
-  with_tool(() => {
-    forged = run_command("", input: json.encode(dollar_round).replace("Angel", `A\nTotal`))
-    expect forged.stdout.lines().size == dollar_report.lines().size
-  })
+test "a name can't add a line to the report" {
+  forged = run(input: json.encode(dollar_round).replace("Angel", `A\nTotal`))
+  expect forged.stdout.lines().size == dollar_report.lines().size
 }
 
-test "a warning shows a name as the tables do" with scenarios {
+test "a warning shows a name as the tables do" {
   (name, shown) = each(
     ("Joe\nTotal", "Joe\u{fffd}Total"),
     ("\u{1b}[8mJoe", "\u{fffd}[8mJoe"),
@@ -564,31 +539,19 @@ test "a warning shows a name as the tables do" with scenarios {
     ("山田  \"Joé\"", "山田  \"Joé\""),
   )
   input = json.encode(seed_with_shares(60, 40)).replace(`"Uncle Joe"`, json.quote(name))
-  with_tool(() => {
-    stdout = run_command("", input: input).stdout
-    expect stdout.count("\n{shown}  ") == 2
-    expect stdout.contains("\nWarning: {shown} loses $50,000 of $50,000 to rounding.\n")
-  })
+  stdout = run(input: input).stdout
+  expect stdout.count("\n{shown}  ") == 2
+  expect stdout.contains("\nWarning: {shown} loses $50,000 of $50,000 to rounding.\n")
 }
 
-test "damaged terms give a report or a complaint, and never both" (position: u16, new_byte: u8?)
-    with scenarios {
+test "damaged terms give a report or a complaint, and never both" (position: u16, new_byte: u8?) {
   var source = json.encode(dollar_round).into_bytes()
   index = Int(position) % source.size
   if new_byte is some(byte) { source[index] = byte } else { source.truncate(index) }
-  with_tool(() => {
-    scenarios.write_file("damaged.json", source)
-    run = run_command("damaged.json")
-    expect run.exit_code is 0..=2
-    expect run.stderr.is_empty() == (run.exit_code == 0)
-    expect run.stdout.is_empty() == (run.exit_code != 0)
-  })
-}
-
-fn expect_csv(round: Terms, stdout: Str, stderr: Str = "") {
-  with_tool(() => {
-    expect run_command("--csv", input: json.encode(round)) == CommandResult { stdout, stderr }
-  })
+  outcome = run("damaged.json", files: [("damaged.json", source)])
+  expect outcome.exit_code is 0..=2
+  expect outcome.stderr.is_empty() == (outcome.exit_code == 0)
+  expect outcome.stdout.is_empty() == (outcome.exit_code != 0)
 }
 
 const seed_csv = """
@@ -603,11 +566,11 @@ const seed_csv = """
 
   """
 
-test "--csv prints the holdings and nothing else" with scenarios {
-  expect_csv(seed_round, seed_csv)
+test "--csv prints the holdings and nothing else" {
+  expect run_on(seed_round, "--csv") == printed(seed_csv)
 }
 
-test "--csv may come before or after the file's name" with scenarios {
+test "--csv may come before or after the file's name" {
   round = Terms {
     ..safe_round,
     investor: Investor { ..safe_round.investor, name: "Fund II, L.P." },
@@ -622,14 +585,11 @@ test "--csv may come before or after the file's name" with scenarios {
     Employee pool,new pool,600000,6.0000,,
 
     """
-  with_tool(() => {
-    scenarios.write_file("safe.json", json.encode(round))
-    expect run_command(each("safe.json --csv", "--csv safe.json"))
-      == CommandResult { stdout: expected }
-  })
+  arguments = each("safe.json --csv", "--csv safe.json")
+  expect run(arguments, files: [("safe.json", json.encode(round))]) == printed(expected)
 }
 
-test "the CSV quotes the names that need it, and keeps repeated ones apart" with scenarios {
+test "the CSV quotes the names that need it, and keeps repeated ones apart" {
   round = Terms {
     pre_money: 9_000_000,
     investor: Investor { name: "Zoë Müller", amount: 1_000_000.5 },
@@ -658,7 +618,7 @@ test "the CSV quotes the names that need it, and keeps repeated ones apart" with
     Employee pool,new pool,1216441,12.5000,,
 
     """
-  expect_csv(round, expected)
+  expect run_on(round, "--csv") == printed(expected)
 }
 
 const round_with_formulas = Terms {
@@ -677,7 +637,7 @@ const round_with_formulas = Terms {
   notes: [Note { name: "-Angel", amount: 500_000, discount_percent: 20, cap: 5_000_000 }],
 }
 
-test "the CSV keeps a name from running as a formula, or splitting at a semicolon" with scenarios {
+test "the CSV keeps a name from running as a formula, or splitting at a semicolon" {
   expected = """
     holder,kind,shares,percent,amount,price
     '=1+1,existing,4000000,35.9368,,
@@ -692,10 +652,10 @@ test "the CSV keeps a name from running as a formula, or splitting at a semicolo
     Employee pool,new pool,1113065,10.0000,,
 
     """
-  expect_csv(round_with_formulas, expected)
+  expect run_on(round_with_formulas, "--csv") == printed(expected)
 }
 
-test "the report shows those names as they are" with scenarios {
+test "the report shows those names as they are" {
   expected = """
     Price per share       $0.898421 (exactly $6200/6901)
     Pre-money valuation   $8,000,000
@@ -718,27 +678,22 @@ test "the report shows those names as they are" with scenarios {
     -Angel  $500,000  $0.561513  $5,000,000 cap  to discount at $6,250,000 or less
 
     """
-  expect_solved(round_with_formulas, expected)
+  expect run_on(round_with_formulas) == printed(expected)
 }
 
-test "so do the warnings, even with --csv" with scenarios {
+test "so do the warnings, even with --csv" {
   input = json.encode(seed_with_shares(60, 40)).replace("Uncle Joe", "=Joe;")
   warning = "\nWarning: =Joe; loses $50,000 of $50,000 to rounding.\n"
-  with_tool(() => {
-    expect run_command("", input: input).stdout.contains(warning)
-    expect run_command("--csv", input: input).stderr.contains(warning)
-  })
+  expect run(input: input).stdout.contains(warning)
+  expect run("--csv", input: input).stderr.contains(warning)
 }
 
-test "a direction mark can't hide a formula" with scenarios {
+test "a direction mark can't hide a formula" {
   input = seed_source.replace("Ben", `\u200e=Ben`)
-  with_tool(() => {
-    expect run_command("--csv", input: input)
-      == CommandResult { stdout: seed_csv.replace("Ben", "'=Ben") }
-  })
+  expect run("--csv", input: input) == printed(seed_csv.replace("Ben", "'=Ben"))
 }
 
-test "a large price has no commas in the CSV" with scenarios {
+test "a large price has no commas in the CSV" {
   round = Terms {
     pre_money: 90_000_000,
     investor: Investor { name: "Growth", amount: 10_000_000 },
@@ -755,10 +710,10 @@ test "a large price has no commas in the CSV" with scenarios {
     Employee pool,new pool,0,0.0000,,
 
     """
-  expect_csv(round, expected)
+  expect run_on(round, "--csv") == printed(expected)
 }
 
-test "a tiny price keeps its six digits in the CSV" with scenarios {
+test "a tiny price keeps its six digits in the CSV" {
   round = Terms {
     pre_money: 400_000,
     investor: Investor { name: "Fund", amount: 100_000 },
@@ -779,10 +734,10 @@ test "a tiny price keeps its six digits in the CSV" with scenarios {
     Employee pool,new pool,0,0.0000,,
 
     """
-  expect_csv(round, expected)
+  expect run_on(round, "--csv") == printed(expected)
 }
 
-test "with --csv, the warnings go to standard error" with scenarios {
+test "with --csv, the warnings go to standard error" {
   table = """
     holder,kind,shares,percent,amount,price
     Ada,existing,60,36.1446,,
@@ -802,22 +757,21 @@ test "with --csv, the warnings go to standard error" with scenarios {
     Split the existing shares before the round to make these losses smaller.
 
     """
-  expect_csv(seed_with_shares(60, 40), table, warnings)
+  expect run_on(seed_with_shares(60, 40), "--csv")
+    == CommandResult { stdout: table, stderr: warnings }
 }
 
-test "they're just the report's warnings, whatever the name" (name: Name, shares: u16)
-    with scenarios {
+test "they're just the report's warnings, whatever the name" (name: Name, shares: u16) {
   round = seed_with_shares(Int(shares) + 1, 1)
   input = json.encode(Terms { ..round, investor: Investor { ..round.investor, name } })
-  with_tool(() => {
-    // The summary and the two tables come first.
-    warnings = run_command("", input: input).stdout.split_text("\n\n").get(3) else ""
-    run = run_command("--csv", input: input)
-    expect run.exit_code == 0 and run.stderr == warnings
-  })
+
+  // The summary and the two tables come first.
+  warnings = run(input: input).stdout.split_text("\n\n").get(3) else ""
+  outcome = run("--csv", input: input)
+  expect outcome.exit_code == 0 and outcome.stderr == warnings
 }
 
-test "with --csv, refused terms and bad input get the same complaint and no table" with scenarios {
+test "with --csv, refused terms and bad input get the same complaint and no table" {
   overpromised = Terms {
     pre_money: 1_000_000,
     investor: Investor { name: "Fund", amount: 1_000_000 },
@@ -835,22 +789,16 @@ test "with --csv, refused terms and bad input get the same complaint and no tabl
     (forgotten_cap, 2, "cap_excludes_pool"),
     ("\{x}", 2, "valid JSON"),
   )
-  with_tool(() => {
-    run = run_command("--csv", input: input)
-    expect run == run_command("", input: input)
-    expect run.exit_code == exit_code and run.stdout == "" and run.stderr.contains(word)
-  })
+  outcome = run("--csv", input: input)
+  expect outcome == run(input: input)
+  expect outcome.exit_code == exit_code and outcome.stdout == "" and outcome.stderr.contains(word)
 }
 
-test "the help shows --csv" with scenarios {
-  with_tool(() => { expect run_command("--help").stdout.contains("--csv") })
-}
+test "the help shows --csv" { expect run("--help").stdout.contains("--csv") }
 
-test "the help is whole lines on standard output, and exits with 0" with scenarios {
-  with_tool(() => {
-    run = run_command(each("--help", "-h"))
-    expect run.exit_code == 0 and run.stderr == ""
-    expect run.stdout.starts_with("usage: round [options] [FILE]\nSolves")
-    expect run.stdout.ends_with("\n  -h, --help\n")
-  })
+test "the help is whole lines on standard output, and exits with 0" {
+  outcome = run(each("--help", "-h"))
+  expect outcome.exit_code == 0 and outcome.stderr == ""
+  expect outcome.stdout.starts_with("usage: round [options] [FILE]\nSolves")
+  expect outcome.stdout.ends_with("\n  -h, --help\n")
 }
