@@ -9,7 +9,7 @@ fn counts(terms: Terms) -> Text {
   all.map(shares => shares.decimal()).join(" ")
 }
 
-test "a round that was worked by hand" {
+test "a round gets the price, terms and shares that were worked out by hand" {
   settled = settle(dollar_round)
   expect settled.price.numerator == settled.price.denominator.mul_int(100)
   expect settled.notes.map(note => note.term) == [:cap(4_000_000), :discount]
@@ -112,7 +112,7 @@ test "lifelike and uneven rounds match the model" (sketch: Sketch) {
   expect_model_agrees(sketch.terms())
 }
 
-test "so do rounds with an unused pool" (sketch: Sketch, size: u8) {
+test "rounds with an unused pool match the model" (sketch: Sketch, size: u8) {
   expect_model_agrees(sketch.terms_with_unused_pool(size))
 }
 

@@ -256,7 +256,7 @@ test "every figure in a report or a refusal is the model's" (sketch: Sketch) {
   _ = expect_true_report(sketch.terms())
 }
 
-test "so is every figure for extreme terms" (terms: Terms) {
+test "every figure that's reported for extreme terms is the model's" (terms: Terms) {
   // A name may hold the spaces that `read_table` splits on.
   _ = expect_true_report(Terms {
     ..terms,
@@ -267,7 +267,7 @@ test "so is every figure for extreme terms" (terms: Terms) {
   })
 }
 
-test "so is every warning when there are few shares" (sketch: Sketch, shares: u8) {
+test "every warning in a round of few shares is the model's" (sketch: Sketch, shares: u8) {
   _ = expect_true_report(Sketch { ..sketch, shares, other_holders: [] }.terms())
 }
 
@@ -288,11 +288,19 @@ test "the report is still true at a printed switch, and a cent above it" (
   expect_true_around_switch(sketch.terms(), pick)
 }
 
-test "so it is with an unused pool" (sketch: Sketch, size: u8, pick: u8) {
+test "with an unused pool, the report is true at a switch and a cent above it" (
+  sketch: Sketch,
+  size: u8,
+  pick: u8,
+) {
   expect_true_around_switch(sketch.terms_with_unused_pool(size), pick)
 }
 
-test "and with an unused pool among few shares" (sketch: Sketch, shares: u8, size: u8) {
+test "the report is true for an unused pool among few shares" (
+  sketch: Sketch,
+  shares: u8,
+  size: u8,
+) {
   few = Sketch { ..sketch, shares, other_holders: [] }
   _ = expect_true_report(few.terms_with_unused_pool(size))
 }

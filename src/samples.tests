@@ -1,5 +1,6 @@
-// Rounds that the tests of several modules share.
+// Rounds and other inputs that the tests of several modules share.
 import big { Integer }
+import unicode
 import ./fraction { Fraction }
 import ./terms { Amount, Dollars, Holder, Investor, Note, Percent, ShareCount, Terms }
 
@@ -38,6 +39,17 @@ pub fn cents(dollars: Amount) -> Integer { Integer.from_int(dollars.units) }
 
 pub fn over(numerator: Int, denominator: Int) -> Fraction {
   Fraction(Integer.from_int(numerator), Integer.from_int(denominator))
+}
+
+// Every character in one of Unicode's categories, such as "Cc".
+pub fn chars_in(category: Str) -> List<Char> {
+  ranges = unicode.category_ranges(category) else panic("no category {category}")
+  var chars = List<Char>()
+  for range in ranges.chunks(2) {
+    for code in range[0]..=range[1] { chars.push(Char.of(u32(code)) else panic("a surrogate")) }
+  }
+
+  chars
 }
 
 // Generated Terms nearly always promise too much. A Sketch gives rounds that can usually be solved.

@@ -2,7 +2,7 @@
 import csv
 import ./cap_table
 import ./report
-import ./samples { dollar_round }
+import ./samples { chars_in, dollar_round }
 import ./terms { Holder, Investor, Name, Note, Terms }
 
 // Both holders, both notes and the investor get the name.
@@ -20,24 +20,31 @@ fn csv_for(terms: Terms) -> Text {
   holdings_csv(holdings.list(terms, settled), settled.total)
 }
 
-test "a name is quoted just when it has a comma, a semicolon or a double quote" {
-  (name, cell) = each(
-    ("Fund II, L.P.", `"Fund II, L.P."`),
-    (`Robert "Bob" Lee`, `"Robert ""Bob"" Lee"`),
-    (`"`, `""""`),
-    (`a","b`, `"a"",""b"`),
-    ("O'Neil & Sons 100% $", "O'Neil & Sons 100% $"),
-    ("O'Neil & Sons; 100% $", `"O'Neil & Sons; 100% $"`),
-    (" 山田  Zoë ", " 山田  Zoë "),
-    ("\u{feff}Ada", "\u{feff}Ada"),
-    ("=1+1", "'=1+1"),
-    ("\u{a0}-1;", "\"'\u{a0}-1;\""),
-    ("'=1+1", "'=1+1"),
-    ("Joe\r\nTotal\t", "Joe\u{fffd}\u{fffd}Total\u{fffd}"),
-    ("Joe,\nTotal", "\"Joe,\u{fffd}Total\""),
-    ("J\u{200e}oe\u{202e}", "Joe\u{fffd}"),
-  )
+fn expect_cell(name: Name, cell: Str) {
   expect csv_for(round_with_name(name)).split('\n').get(1) == "{cell},existing,3000000,30.0000,,"
+}
+
+test "a name is quoted just when it has a comma, a semicolon or a double quote" {
+  expect_cell("Fund II, L.P.", `"Fund II, L.P."`)
+  expect_cell(`Robert "Bob" Lee`, `"Robert ""Bob"" Lee"`)
+  expect_cell(`"`, `""""`)
+  expect_cell(`a","b`, `"a"",""b"`)
+  expect_cell("O'Neil & Sons 100% $", "O'Neil & Sons 100% $")
+  expect_cell("O'Neil & Sons; 100% $", `"O'Neil & Sons; 100% $"`)
+  expect_cell(" 山田  Zoë ", " 山田  Zoë ")
+  expect_cell("\u{feff}Ada", "\u{feff}Ada")
+}
+
+test "a name that could run as a formula gets one ', inside any quotes" {
+  expect_cell("=1+1", "'=1+1")
+  expect_cell("\u{a0}-1;", "\"'\u{a0}-1;\"")
+  expect_cell("'=1+1", "'=1+1")
+}
+
+test "a name's control characters are replaced in its cell, and its direction marks left out" {
+  expect_cell("Joe\r\nTotal\t", "Joe\u{fffd}\u{fffd}Total\u{fffd}")
+  expect_cell("Joe,\nTotal", "\"Joe,\u{fffd}Total\"")
+  expect_cell("J\u{200e}oe\u{202e}", "Joe\u{fffd}")
 }
 
 const signs: List<Char> = ['=', '+', '-', '@']
@@ -80,24 +87,19 @@ test "whatever the name, each holding is one row of six cells, none of which cou
   expect_name_stays_in_its_cell(name)
 }
 
-test "so it is with every short run of the characters that matter to a reader" {
+test "a name stays in its cell with any short run of the characters that matter to a reader" {
   awkward = ["", ",", ";", "=", "'", "\"", "\n", "\r", " ", "\\", "\u{200e}"]
   (first, second, last) = (each(awkward), each(awkward), each(awkward))
   expect_name_stays_in_its_cell("{first}{second}A{last}")
 }
 
-test "and with any space, control or formatting code before any sign" {
+test "no space, control or formatting code before a sign lets a name run" {
   category = each("Z", "Cc", "Cf")
   sign = each(signs)
-  for range in (unicode.category_ranges(category) else panic("no category {category}")).chunks(2) {
-    for code in range[0]..=range[1] {
-      char = Char.of(u32(code)) else panic("a surrogate")
-      expect_name_stays_in_its_cell("{char} {char}{sign}1")
-    }
-  }
+  for char in chars_in(category) { expect_name_stays_in_its_cell("{char} {char}{sign}1") }
 }
 
-test "and with every character there is" {
+test "a name stays in its cell with every character there is" {
   first = each(0..=16) * 0x10000
   var name = "A"
   for code in first..first + 0x10000 {

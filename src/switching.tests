@@ -82,7 +82,10 @@ test "the model changes a note's term between its switch and the next cent" (ske
   expect_model_switches(sketch.terms())
 }
 
-test "so it does with an unused pool" (sketch: Sketch, size: u8) {
+test "with an unused pool, the model changes a note's term just above its switch" (
+  sketch: Sketch,
+  size: u8,
+) {
   expect_model_switches(sketch.terms_with_unused_pool(size))
 }
 
@@ -94,7 +97,7 @@ test "unused shares leave every marked switch as it was" (sketch: Sketch, size: 
   }
 }
 
-test "the model agrees when the unused shares dwarf the holders'" (
+test "the switches match the model when the unused shares dwarf the holders'" (
   sketch: Sketch,
   unused_pool: u32,
 ) {

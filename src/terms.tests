@@ -1,3 +1,5 @@
+import ./samples { chars_in }
+
 const sample = """
   \{"pre_money": 8000000, "pool_percent": 12.5,
    "investor": \{"name": "Fund", "amount": 2000000},
@@ -70,21 +72,11 @@ test "a name that's only a text direction mark is blank" {
   expect complaint("Ada", `\u200e`) == `"holders[0].name": can't be blank`
 }
 
-fn chars_in(ranges: [Int]) -> List<Char> {
-  var chars = List<Char>()
-  for range in ranges.chunks(2) {
-    for code in range[0]..=range[1] { chars.push(Char.of(u32(code)) else panic("a surrogate")) }
-  }
-
-  chars
-}
-
 // Spaces, controls, formatting codes and accents with no letter to sit on, and then the Hangul
 // fillers and the empty Braille cell, which Unicode counts as letters and a symbol.
 fn invisible_chars() -> List<Char> {
-  ["Z", "Cc", "Cf", "Mn", "Me"].flat_map(category => {
-    chars_in(unicode.category_ranges(category) else panic("no category {category}"))
-  }) + "\u{115f}\u{1160}\u{3164}\u{ffa0}\u{2800}".char_list()
+  ["Z", "Cc", "Cf", "Mn", "Me"].flat_map(category => chars_in(category))
+    + "\u{115f}\u{1160}\u{3164}\u{ffa0}\u{2800}".char_list()
 }
 
 test "anyone's name is accepted just when some of it can be seen" {

@@ -92,7 +92,7 @@ test "the CSV keeps a name from running as a formula, or splitting at a semicolo
   expect run_on(round_with_formulas, "--csv") == printed(expected)
 }
 
-test "the report shows those names as they are" {
+test "the report doesn't guard or quote a name that looks like a formula" {
   expected = """
     Price per share       $0.898421 (exactly $6200/6901)
     Pre-money valuation   $8,000,000
@@ -118,7 +118,7 @@ test "the report shows those names as they are" {
   expect run_on(round_with_formulas) == printed(expected)
 }
 
-test "so do the warnings, even with --csv" {
+test "a warning doesn't guard or quote a name that looks like a formula, even with --csv" {
   input = json.encode(seed_with_shares(60, 40)).replace("Uncle Joe", "=Joe;")
   warning = "\nWarning: =Joe; loses $50,000 of $50,000 to rounding.\n"
   expect run(input: input).stdout.contains(warning)

@@ -135,7 +135,7 @@ test "with --csv, the warnings go to standard error" {
     == CommandResult { stdout: table, stderr: warnings }
 }
 
-test "they're just the report's warnings, whatever the name" (name: Name, shares: u16) {
+test "the warnings with --csv are the report's, whatever the name" (name: Name, shares: u16) {
   round = seed_with_shares(Int(shares) + 1, 1)
   input = json.encode(Terms { ..round, investor: Investor { ..round.investor, name } })
 
