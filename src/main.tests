@@ -108,3 +108,53 @@ test "each kind of note is described in its own words" {
     Safe   $500,000   $0.500000  $3,500,000 cap before pool  to round price at $4,111,111.11 or less
     """
 }
+
+test "at its switch, a note is still on its discount" {
+  expected = """
+    Price per share       $0.483370 (exactly $3328/6885)
+    Pre-money valuation   $6,250,000
+    Post-money valuation  $9,250,000
+
+    Holder         Kind          Shares  Ownership
+    Ada            existing   5,000,000   26.1281%
+    Ben            existing   4,000,000   20.9025%
+    Angel          note       1,293,006    6.7568%
+    Bridge         note         608,473    3.1796%
+    Uncle Joe      note         114,933    0.6006%
+    Birch Capital  investor   6,206,430   32.4324%
+    Employee pool  new pool   1,913,650   10.0000%
+    Total                    19,136,492  100.0000%
+
+    Note         Amount      Price  Converts on   Switches (pre-money)
+    Angel      $500,000  $0.386696  20% discount  to cap above $6,250,000
+    Bridge     $250,000  $0.410864  15% discount  to cap above $16,470,588.23
+    Uncle Joe   $50,000  $0.435033  10% discount  never (no cap)
+
+    """
+  expect run_on(Terms { ..seed_round, pre_money: 6_250_000 }) == printed(expected)
+}
+
+test "a cent above its switch, a note is reported on its cap" {
+  expected = """
+    Price per share       $0.483370 (exactly $83200000153/172125000000)
+    Pre-money valuation   $6,250,000.01
+    Post-money valuation  $9,250,000.01
+
+    Holder         Kind          Shares  Ownership
+    Ada            existing   5,000,000   26.1281%
+    Ben            existing   4,000,000   20.9025%
+    Angel          note       1,293,006    6.7568%
+    Bridge         note         608,473    3.1796%
+    Uncle Joe      note         114,933    0.6006%
+    Birch Capital  investor   6,206,430   32.4324%
+    Employee pool  new pool   1,913,650   10.0000%
+    Total                    19,136,492  100.0000%
+
+    Note         Amount      Price  Converts on     Switches (pre-money)
+    Angel      $500,000  $0.386696  $5,000,000 cap  to discount at $6,250,000 or less
+    Bridge     $250,000  $0.410864  15% discount    to cap above $16,470,588.23
+    Uncle Joe   $50,000  $0.435033  10% discount    never (no cap)
+
+    """
+  expect run_on(Terms { ..seed_round, pre_money: 6_250_000.01 }, "-") == printed(expected)
+}

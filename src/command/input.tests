@@ -14,6 +14,11 @@ test "input that can't be read exits with 2" {
     == bad_input("line 2, column 14: the terms aren't valid JSON")
 }
 
+test "a Windows line end counts as one line" {
+  expect run(input: "\{\r\n\"pre_money\": $8000000}\r\n")
+    == bad_input("line 2, column 14: the terms aren't valid JSON")
+}
+
 test "a syntax error is placed where an editor shows it" (blank_lines: u8?, letters: u8) {
   mark = each("", "\u{feff}")
   lines_above = Int(blank_lines else 0)
@@ -28,6 +33,11 @@ test "a syntax error is placed where an editor shows it" (blank_lines: u8?, lett
 
 test "a byte-order mark isn't counted as a column" {
   expect run(input: "\u{feff}\{x}") == bad_input("line 1, column 2: the terms aren't valid JSON")
+}
+
+test "a misspelled field is bad input" {
+  expect run(input: seed_source.replace(`"cap": 5000000`, `"cpa": 5000000`))
+    == bad_input(`"notes[0]": line 10: cpa isn't allowed here. Did you mean cap?`)
 }
 
 test "a forgotten cap is bad input, even in terms that would be refused" {

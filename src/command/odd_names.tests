@@ -1,8 +1,8 @@
 // Names that could break a line, split a cell or run as a formula.
 import json
-import server/scenarios
+import server/scenarios { CommandResult }
 import ../main { dollar_report, printed, run, run_on, seed_csv }
-import ../samples { dollar_round, seed_source, seed_with_shares }
+import ../samples { dollar_round, safe_round, seed_source, seed_with_shares }
 import ../terms { Holder, Investor, Note, Terms }
 
 with scenarios
@@ -128,4 +128,63 @@ test "a warning doesn't guard or quote a name that looks like a formula, even wi
 test "a direction mark can't hide a formula" {
   input = seed_source.replace("Ben", `\u200e=Ben`)
   expect run("--csv", input: input) == printed(seed_csv.replace("Ben", "'=Ben"))
+}
+
+const round_with_hidden_chars = Terms {
+  ..safe_round,
+  investor: Investor { ..safe_round.investor, name: "Fu\u{200e}nd" },
+  unused_pool: 2,
+  holders: [Holder { name: "Ada", shares: 30 }],
+  notes: [Note { name: "Joe\nTotal", amount: 50_000, discount_percent: 12.5 }] + safe_round.notes,
+}
+
+test "the whole report replaces a name's line break, and leaves out a direction mark" {
+  expected = """
+    Price per share       $206,717.123936 (exactly $218500000/1057)
+    Pre-money valuation   $8,000,000
+    Post-money valuation  $10,000,000
+    Pool after the round  5 (10.6383%)
+
+    Holder         Kind      Shares  Ownership
+    Ada            existing      30   63.8298%
+    Joe\u{fffd}Total      note           0    0.0000%
+    Safe           note           3    6.3830%
+    Fund           investor       9   19.1489%
+    Unused pool    old pool       2    4.2553%
+    Employee pool  new pool       3    6.3830%
+    Total                        47  100.0000%
+
+    Note         Amount            Price  Converts on                     Switches (pre-money)
+    Joe\u{fffd}Total   $50,000  $180,877.483444  12.5% discount                  never (no cap)
+    Safe       $500,000  $139,420.622767  $5,000,000 cap before new pool  to round price at $5,469,246.03 or less
+
+    Warning: Joe\u{fffd}Total loses $50,000 of $50,000 to rounding.
+    Warning: Safe loses $81,738.14 of $500,000 to rounding.
+    Warning: Fund loses $139,545.89 of $2,000,000 to rounding.
+    Split the existing shares before the round to make these losses smaller.
+
+    """
+  expect run_on(round_with_hidden_chars) == printed(expected)
+}
+
+test "the CSV and its warnings replace a name's line break, and leave out a direction mark" {
+  table = """
+    holder,kind,shares,percent,amount,price
+    Ada,existing,30,63.8298,,
+    Joe\u{fffd}Total,note,0,0.0000,50000.00,180877.483444
+    Safe,note,3,6.3830,500000.00,139420.622767
+    Fund,investor,9,19.1489,2000000.00,206717.123936
+    Unused pool,old pool,2,4.2553,,
+    Employee pool,new pool,3,6.3830,,
+
+    """
+  warnings = """
+    Warning: Joe\u{fffd}Total loses $50,000 of $50,000 to rounding.
+    Warning: Safe loses $81,738.14 of $500,000 to rounding.
+    Warning: Fund loses $139,545.89 of $2,000,000 to rounding.
+    Split the existing shares before the round to make these losses smaller.
+
+    """
+  expect run_on(round_with_hidden_chars, "--csv")
+    == CommandResult { stdout: table, stderr: warnings }
 }

@@ -1,7 +1,7 @@
 // Terms that promise the whole company or more.
 import json
 import server/scenarios { CommandResult }
-import ../main { run, run_on }
+import ../main { printed, run, run_on }
 import ../samples { dollar_round, seed_round }
 import ../terms { Holder, Investor, Note, Terms }
 
@@ -15,14 +15,31 @@ test "a refusal says who was promised what" {
   }
 }
 
-test "with --csv, refused terms and bad input get the same complaint and no table" {
-  overpromised = Terms {
-    pre_money: 1_000_000,
-    investor: Investor { name: "Fund", amount: 1_000_000 },
-    pool_percent: 50,
-    holders: [Holder { name: "Ada", shares: 1_000_000 }],
-  }
+// The investor and the pool get half each.
+const overpromised = Terms {
+  pre_money: 1_000_000,
+  investor: Investor { name: "Fund", amount: 1_000_000 },
+  pool_percent: 50,
+  holders: [Holder { name: "Ada", shares: 1_000_000 }],
+}
 
+test "terms that promise a hair less than the whole company are solved" {
+  expected = """
+    Price per share       $0.00000200000 (exactly $1/500000)
+    Pre-money valuation   $1,000,000
+    Post-money valuation  $2,000,000
+
+    Holder         Kind                 Shares  Ownership
+    Ada            existing          1,000,000    0.0001%
+    Fund           investor    500,000,000,000   50.0000%
+    Employee pool  new pool    499,999,000,000   49.9999%
+    Total                    1,000,000,000,000  100.0000%
+
+    """
+  expect run_on(Terms { ..overpromised, pool_percent: 49.9999 }) == printed(expected)
+}
+
+test "with --csv, refused terms and bad input get the same complaint and no table" {
   forgotten_cap = json.encode(Terms {
     ..seed_round,
     notes: [Note { name: "Safe", amount: 500_000 }],

@@ -209,6 +209,44 @@ test "a marked switch and the warnings follow their rules with an unused pool" {
   expect run_on(round) == printed(expected)
 }
 
+test "a holder counts for nothing toward the pool, even if it's named like one" {
+  round = Terms {
+    ..safe_round,
+    unused_pool: 1_000_000,
+    holders: [
+      Holder { name: "Ada", shares: 5_000_000 },
+      Holder { name: "Unused pool", shares: 2_000_000 },
+    ],
+    notes: [
+      Note { name: "Safe", amount: 700_000, cap: 900_000, cap_excludes_pool: true },
+      Note { name: "Late", amount: 100_000, cap: 20_000_000, cap_excludes_pool: true },
+    ],
+  }
+
+  expected = """
+    Price per share       $0.187143 (exactly $131/700)
+    Pre-money valuation   $8,000,000
+    Post-money valuation  $10,000,000
+    Pool after the round  5,343,512 (10.0000%)
+
+    Holder         Kind          Shares  Ownership
+    Ada            existing   5,000,000    9.3571%
+    Unused pool    existing   2,000,000    3.7429%
+    Safe           note      29,870,229   55.9000%
+    Late           note         534,351    1.0000%
+    Fund           investor  10,687,022   20.0000%
+    Unused pool    old pool   1,000,000    1.8714%
+    Employee pool  new pool   4,343,512    8.1286%
+    Total                    53,435,114  100.0000%
+
+    Note    Amount       Price  Converts on                   Switches (pre-money)
+    Safe  $700,000  $0.0234347  $900,000 cap before new pool  to round price at $1,208,333.33 or less
+    Late  $100,000   $0.187143  round price                   to cap above $21,841,049.38
+
+    """
+  expect run_on(round) == printed(expected)
+}
+
 test "an unused pool of 0 isn't mentioned" {
   expected = """
     Price per share       $1.011147 (exactly $27847/27540)
