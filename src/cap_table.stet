@@ -15,7 +15,7 @@ pub data CapTable {
   notes: List<ConvertedNote>,
   investor: Integer,
   unused_pool: UnusedShares,
-  pool: Integer,  // Only the new shares.
+  new_pool: Integer,
   total: Integer,
 }
 
@@ -25,7 +25,7 @@ pub spec fn CapTable.is_sound(self) -> Bool {
       note.price.numerator.value() > 0 and note.shares.value() >= 0
     })
     and @investor.value() >= 0
-    and @pool.value() >= 0
+    and @new_pool.value() >= 0
     and @total.value() > 0
 }
 
@@ -90,7 +90,7 @@ pub fn settle(terms: Terms) -> CapTable {
   }
 
   claim if succeeds {
-    is_smallest_pool(result.pool.value(), result.total.value(), terms)
+    is_smallest_new_pool(result.new_pool.value(), result.total.value(), terms)
   }
 
   // The notes and the investor get their exact part of the split, rounded down. The slices that are
@@ -136,7 +136,7 @@ pub fn settle(terms: Terms) -> CapTable {
         + result.notes.sum(note => note.shares.value())
         + result.investor.value()
         + result.unused_pool
-        + result.pool.value()
+        + result.new_pool.value()
   }
 
   pre_money = Integer.from_int(terms.pre_money.units)
@@ -162,8 +162,8 @@ pub fn settle(terms: Terms) -> CapTable {
   proof shares_are_not_negative(notes)
   prove investor.value() >= 0
   prove issued.value() > 0
-  pool = pool_shares(issued, terms)
-  proof total_follows_split(terms, split, price, notes, investor.value(), pool.value())
+  new_pool = new_pool_shares(issued, terms)
+  proof total_follows_split(terms, split, price, notes, investor.value(), new_pool.value())
   CapTable {
     split,
     price,
@@ -171,8 +171,8 @@ pub fn settle(terms: Terms) -> CapTable {
     notes,
     investor,
     unused_pool: terms.unused_pool,
-    pool,
-    total: issued.add(pool),
+    new_pool,
+    total: issued.add(new_pool),
   }
 }
 
@@ -304,18 +304,18 @@ fn shares_bought(amount: Amount, price: Fraction) -> Integer {
 
 // With the unused shares, the new pool reaches the percentage of the total. If it has any shares,
 // it wouldn't with one fewer.
-spec fn is_smallest_pool(pool: Int, total: Int, terms: Terms) -> Bool {
-  (reserved, size) = (terms.unused_pool + pool, terms.pool_percent.units)
-  pool >= 0
+spec fn is_smallest_new_pool(new_pool: Int, total: Int, terms: Terms) -> Bool {
+  (reserved, size) = (terms.unused_pool + new_pool, terms.pool_percent.units)
+  new_pool >= 0
     and reserved * hundred_percent >= size * total
-    and (pool == 0 or (reserved - 1) * hundred_percent < size * (total - 1))
+    and (new_pool == 0 or (reserved - 1) * hundred_percent < size * (total - 1))
 }
 
 // The new pool is sized from the others' rounded shares, so that the percentage holds in the final
 // table. `issued` includes the unused shares.
-fn pool_shares(issued: Integer, terms: Terms) -> Integer {
+fn new_pool_shares(issued: Integer, terms: Terms) -> Integer {
   require terms.pool_percent < 100
-  claim is_smallest_pool(result.value(), issued.value() + result.value(), terms)
+  claim is_smallest_new_pool(result.value(), issued.value() + result.value(), terms)
 
   size = terms.pool_percent.units
   missing = issued.mul_int(size).sub(Integer.from_int(terms.unused_pool).mul_int(hundred_percent))

@@ -5,7 +5,7 @@ import ./terms { Investor }
 // The shares of each note, and then the investor's, the new pool's and the total.
 fn counts(terms: Terms) -> Text {
   settled = settle(terms)
-  all = settled.notes.map(note => note.shares) + [settled.investor, settled.pool, settled.total]
+  all = settled.notes.map(note => note.shares) + [settled.investor, settled.new_pool, settled.total]
   all.map(shares => shares.decimal()).join(" ")
 }
 

@@ -9,8 +9,8 @@ pub table Kind | label: Str {
   existing     | "existing"
   note         | "note"
   investor     | "investor"
-  old_pool     | "old pool"
-  pool         | "new pool"
+  unused_pool  | "old pool"
+  new_pool     | "new pool"
 }
 
 // The notes and the investor are the buyers, and only they have a payment.
@@ -37,7 +37,7 @@ pub spec fn is_table_for(terms: Terms, settled: CapTable) -> Bool {
         + settled.notes.sum(note => note.shares.value())
         + settled.investor.value()
         + settled.unused_pool
-        + settled.pool.value()
+        + settled.new_pool.value()
 }
 
 spec fn Holding.shows(self, name: Str, kind: Kind, shares: Int) -> Bool {
@@ -59,8 +59,8 @@ pub fn list(terms: Terms, settled: CapTable) -> List<Holding> {
   // Everyone has one row, in the order given, with their own name and shares.
   spec first_note = terms.holders.size
   spec investor_row = first_note + terms.notes.size
-  spec pool_row = investor_row + if terms.unused_pool > 0 { 2 } else { 1 }
-  claim result.size == pool_row + 1
+  spec new_pool_row = investor_row + if terms.unused_pool > 0 { 2 } else { 1 }
+  claim result.size == new_pool_row + 1
   claim every i, holder in terms.holders { result[i].shows(holder.name, :existing, holder.shares) }
   claim every i, note in terms.notes {
     result[first_note + i].shows(note.name, :note, settled.notes[i].shares.value())
@@ -68,10 +68,10 @@ pub fn list(terms: Terms, settled: CapTable) -> List<Holding> {
 
   claim result[investor_row].shows(terms.investor.name, :investor, settled.investor.value())
   claim if terms.unused_pool > 0 {
-    result[investor_row + 1].shows("Unused pool", :old_pool, terms.unused_pool)
+    result[investor_row + 1].shows("Unused pool", :unused_pool, terms.unused_pool)
   }
 
-  claim result[pool_row].shows("Employee pool", :pool, settled.pool.value())
+  claim result[new_pool_row].shows("Employee pool", :new_pool, settled.new_pool.value())
 
   // Each buyer's row has its own money and price, and no other row has any.
   claim every i, note in terms.notes {
@@ -111,9 +111,9 @@ pub fn list(terms: Terms, settled: CapTable) -> List<Holding> {
 
   if settled.unused_pool > 0 {
     unused = Integer.from_int(settled.unused_pool)
-    rows.push(Holding { name: "Unused pool", kind: :old_pool, shares: unused })
+    rows.push(Holding { name: "Unused pool", kind: :unused_pool, shares: unused })
   }
 
-  rows.push(Holding { name: "Employee pool", kind: :pool, shares: settled.pool })
+  rows.push(Holding { name: "Employee pool", kind: :new_pool, shares: settled.new_pool })
   rows
 }

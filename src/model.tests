@@ -45,9 +45,8 @@ pub fn large_loss(cents: Ratio, price: Ratio) -> Ratio? {
   if loss.minus(cents.over(whole(100))).is_positive() { loss } else { none }
 }
 
-// What everyone is owed, supposing that the company ends up with some total of shares. `pool` is
-// the new pool.
-pub data Outcome { price: Ratio, investor: Ratio, pool: Ratio, notes: List<Choice> }
+// What everyone is owed, supposing that the company ends up with some total of shares.
+pub data Outcome { price: Ratio, investor: Ratio, new_pool: Ratio, notes: List<Choice> }
 pub data Choice { takes_cap: Bool, prefers_cap: Bool, price: Ratio, shares: Ratio }
 
 fn missing_from_pool(terms: Terms, total: Ratio) -> Ratio {
@@ -58,15 +57,15 @@ fn suppose(terms: Terms, pre_money: Ratio, total: Ratio, cap_bits: Int, tops_up:
   investment = whole(terms.investor.amount.units)
   price = pre_money.plus(investment).over(total)
   investor = investment.over(price)
-  pool = if tops_up { missing_from_pool(terms, total) } else { whole(0) }
+  new_pool = if tops_up { missing_from_pool(terms, total) } else { whole(0) }
 
   var notes = List<Choice>()
   for at, note in terms.notes {
-    left_out = if note.cap_excludes_pool { investor.plus(pool) } else { investor }
+    left_out = if note.cap_excludes_pool { investor.plus(new_pool) } else { investor }
     notes.push(choose(note, price, total.minus(left_out), ((cap_bits >> at) & 1) == 1))
   }
 
-  Outcome { price, investor, pool, notes }
+  Outcome { price, investor, new_pool, notes }
 }
 
 fn choose(note: Note, round_price: Ratio, covered_shares: Ratio, takes_cap: Bool) -> Choice {
@@ -106,7 +105,7 @@ pub fn takes_cap(terms: Terms, pre_money_cents: Integer, at: Size) -> Bool {
 }
 
 fn Outcome.new_shares(self) -> Ratio {
-  var shares = @investor.plus(@pool)
+  var shares = @investor.plus(@new_pool)
   for note in @notes { shares = shares.plus(note.shares) }
   shares
 }

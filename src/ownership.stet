@@ -7,19 +7,19 @@ import ./terms { Note, Terms, UnusedShares, hundred_percent }
 import ./top_up
 
 // The company after the round, cut into `whole` equal slices. There are enough of them that every
-// promise is a whole number of slices. `pool` is only the new pool.
-pub data Split { whole: Integer, investor: Integer, pool: Integer, notes: List<Integer> }
+// promise is a whole number of slices.
+pub data Split { whole: Integer, investor: Integer, new_pool: Integer, notes: List<Integer> }
 
 // What the promises leave for the holders and the unused pool. It's negative if too much was
 // promised.
 pub spec fn Split.left_over(self) -> Int {
-  @whole.value() - @investor.value() - @pool.value() - @notes.sum(slices => slices.value())
+  @whole.value() - @investor.value() - @new_pool.value() - @notes.sum(slices => slices.value())
 }
 
 pub fn Split.promised(self) -> Integer {
   claim result.value() == @whole.value() - @left_over()
 
-  fraction.total(@notes, slices => slices).add(@investor).add(@pool)
+  fraction.total(@notes, slices => slices).add(@investor).add(@new_pool)
 }
 
 pub fn Split.is_overpromised(self) -> Bool {
@@ -32,18 +32,18 @@ pub fn Split.is_overpromised(self) -> Bool {
 // `post_money / whole`, and each division has been multiplied out.
 pub spec fn keeps_promises(split: Split, terms: Terms, pre_money: Int) -> Bool {
   pays_buyers(split, terms, pre_money)
-    and is_topped_up(terms, split.whole.value(), split.pool.value(), split.left_over())
+    and is_topped_up(terms, split.whole.value(), split.new_pool.value(), split.left_over())
 }
 
 // The new pool is just what's missing, or nothing if the unused shares are already enough.
-pub spec fn is_topped_up(terms: Terms, whole: Int, pool: Int, left_over: Int) -> Bool {
-  min(pool, pool_surplus(terms, whole, pool, left_over)) == 0
+pub spec fn is_topped_up(terms: Terms, whole: Int, new_pool: Int, left_over: Int) -> Bool {
+  min(new_pool, pool_surplus(terms, whole, new_pool, left_over)) == 0
 }
 
 // How far the two pools are above their percentage, multiplied out. The unused shares have their
 // part of what's left over, and count for nothing if nothing is.
-pub spec fn pool_surplus(terms: Terms, whole: Int, pool: Int, left_over: Int) -> Int {
-  (pool * terms.existing() + max(left_over, 0) * terms.unused_pool) * hundred_percent
+pub spec fn pool_surplus(terms: Terms, whole: Int, new_pool: Int, left_over: Int) -> Int {
+  (new_pool * terms.existing() + max(left_over, 0) * terms.unused_pool) * hundred_percent
     - terms.pool_percent.units * whole * terms.existing()
 }
 
@@ -55,24 +55,25 @@ pub spec fn pays_buyers(split: Split, terms: Terms, pre_money: Int) -> Bool {
     and split.investor.value() * post_money == terms.investor.amount.units * whole
     and split.notes.size == terms.notes.size
     and every i in 0..terms.notes.size {
-      covered = covered_slices(terms.notes[i], whole, split.investor.value(), split.pool.value())
+      covered =
+        covered_slices(terms.notes[i], whole, split.investor.value(), split.new_pool.value())
       gets_better_term(terms.notes[i], split.notes[i].value(), post_money, whole, covered)
     }
 }
 
-pub spec fn covered_slices(note: Note, whole: Int, investor: Int, pool: Int) -> Int {
-  if note.cap_excludes_pool { whole - investor - pool } else { whole - investor }
+pub spec fn covered_slices(note: Note, whole: Int, investor: Int, new_pool: Int) -> Int {
+  if note.cap_excludes_pool { whole - investor - new_pool } else { whole - investor }
 }
 
 pub spec fn Split.covered_by(self, note: Note) -> Int {
-  covered_slices(note, @whole.value(), @investor.value(), @pool.value())
+  covered_slices(note, @whole.value(), @investor.value(), @new_pool.value())
 }
 
 fn Split.covered(self, note: Note) -> Integer {
   claim result.value() == @covered_by(note)
 
   with_pool = @whole.sub(@investor)
-  if note.cap_excludes_pool { with_pool.sub(@pool) } else { with_pool }
+  if note.cap_excludes_pool { with_pool.sub(@new_pool) } else { with_pool }
 }
 
 // Whether the note's cap gives it a strictly lower price than its discount does.
@@ -123,7 +124,7 @@ pub fn divide(terms: Terms, pre_money: Integer) -> Split {
   var split = Split {
     whole: slices_per_cent.mul(post_money),
     investor: slices_per_cent.mul_int(terms.investor.amount.units),
-    pool: common.mul(new_pool.numerator),
+    new_pool: common.mul(new_pool.numerator),
     notes: [],
   }
 
@@ -228,11 +229,11 @@ pub proof fn solution_is_unique(terms: Terms, pre_money: Int, first: Split, seco
 
 // The new pool is never more than the whole percentage. It's all of that if there are no unused
 // shares, or if nothing is left over for them.
-pub proof fn pool_is_within_percentage(terms: Terms, whole: Int, pool: Int, left_over: Int) {
-  require whole > 0, is_topped_up(terms, whole, pool, left_over)
-  claim 0 <= pool * hundred_percent <= terms.pool_percent.units * whole
+pub proof fn pool_is_within_percentage(terms: Terms, whole: Int, new_pool: Int, left_over: Int) {
+  require whole > 0, is_topped_up(terms, whole, new_pool, left_over)
+  claim 0 <= new_pool * hundred_percent <= terms.pool_percent.units * whole
   claim if terms.unused_pool == 0 or left_over <= 0 {
-    pool * hundred_percent == terms.pool_percent.units * whole
+    new_pool * hundred_percent == terms.pool_percent.units * whole
   }
 
   terms.has_holders()
@@ -248,12 +249,12 @@ pub proof fn refusal_ignores_unused_pool(
   require keeps_promises(split, terms, pre_money), split.left_over() <= 0
   claim keeps_promises(split, Terms { ..terms, unused_pool }, pre_money)
 
-  pool_is_within_percentage(terms, split.whole.value(), split.pool.value(), split.left_over())
+  pool_is_within_percentage(terms, split.whole.value(), split.new_pool.value(), split.left_over())
 }
 
 pub proof fn parts_are_not_negative(terms: Terms, pre_money: Int, split: Split) {
   require pre_money > 0, keeps_promises(split, terms, pre_money)
-  claim split.investor.value() >= 0 and split.pool.value() >= 0
+  claim split.investor.value() >= 0 and split.new_pool.value() >= 0
   claim every i in 0..split.notes.size { split.notes[i].value() > 0 } by {
     note_gets_something(
       terms.notes[i],
@@ -273,7 +274,7 @@ pub proof fn pool_is_under_everything(terms: Terms, pre_money: Int, split: Split
 
   parts_are_not_negative(terms, pre_money, split)
   mul_monotonic(terms.unused_pool + 1, terms.existing(), split.left_over())
-  mul_monotonic(split.pool.value() + split.left_over(), split.whole.value(), terms.existing())
+  mul_monotonic(split.new_pool.value() + split.left_over(), split.whole.value(), terms.existing())
   prove terms.pool_percent.units * (split.whole.value() * terms.existing())
     < hundred_percent * (split.whole.value() * terms.existing())
 }

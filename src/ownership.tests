@@ -7,7 +7,7 @@ fn Split.is_percent(self, slices: Integer, percent: Int) -> Bool {
 test "one note takes its cap while another takes its discount" {
   split = divide(dollar_round, cents(8_000_000))
   expect split.is_percent(split.investor, 20)
-  expect split.is_percent(split.pool, 10)
+  expect split.is_percent(split.new_pool, 10)
   expect split.is_percent(split.notes[0], 10)
   expect split.is_percent(split.notes[1], 5)
   expect split.is_percent(split.promised(), 45)

@@ -34,9 +34,9 @@ pub fn refusal(terms: Terms, split: Split) -> Text {
   promised = figures.percent(split.promised(), split.whole)
   investor = figures.percent(split.investor, split.whole)
   notes = figures.percent(fraction.total(split.notes, slices => slices), split.whole)
-  pool = figures.percent(split.pool, split.whole)
-  "the terms promise {promised} of the company (investor {investor}, notes {notes}, pool {pool}), "
-    + "which leaves nothing for the existing holders"
+  new_pool = figures.percent(split.new_pool, split.whole)
+  "the terms promise {promised} of the company (investor {investor}, notes {notes}, "
+    + "pool {new_pool}), which leaves nothing for the existing holders"
 }
 
 fn summary(terms: Terms, settled: CapTable) -> Text {
@@ -52,7 +52,7 @@ fn summary(terms: Terms, settled: CapTable) -> Text {
     ["Post-money valuation", figures.dollars(post_money)],
   ]
   if settled.unused_pool > 0 {
-    reserved = settled.pool.add_int(settled.unused_pool)
+    reserved = settled.new_pool.add_int(settled.unused_pool)
     part = figures.percent(reserved, settled.total)
     rows.push(["Pool after the round", "{figures.shares(reserved)} ({part})"])
   }

@@ -97,12 +97,12 @@ fn expect_holdings(rows: [List<Str>], terms: Terms, exact: Outcome) {
   total = read_shares(total_row[1])
 
   // The pools reach their percentage, and wouldn't with one new share fewer.
-  pool = read_shares(pool_row[2])
-  (reserved, percent) = (unused.add(pool), terms.pool_percent.units)
-  expect pool.sign() >= 0 and reserved.mul_int(1_000_000).compare(total.mul_int(percent)) >= 0
-  expect pool.is_zero()
+  new_pool = read_shares(pool_row[2])
+  (reserved, percent) = (unused.add(new_pool), terms.pool_percent.units)
+  expect new_pool.sign() >= 0 and reserved.mul_int(1_000_000).compare(total.mul_int(percent)) >= 0
+  expect new_pool.is_zero()
     or reserved.sub_int(1).mul_int(1_000_000).compare(total.sub_int(1).mul_int(percent)) < 0
-  owed.push(("Employee pool", "new pool", pool))
+  owed.push(("Employee pool", "new pool", new_pool))
 
   var sum = Integer.from_int(0)
   for at, row in rows[1..rows.size - 1] {
@@ -178,10 +178,10 @@ fn expect_refusal(text: Str, terms: Terms) {
   var notes = whole(0)
   for note in parts.notes { notes = notes.plus(note.shares) }
 
-  expect_percent(between(text, "promise ", " of"), parts.investor.plus(notes).plus(parts.pool))
+  expect_percent(between(text, "promise ", " of"), parts.investor.plus(notes).plus(parts.new_pool))
   expect_percent(between(text, "(investor ", ", "), parts.investor)
   expect_percent(between(text, "notes ", ", "), notes)
-  expect_percent(between(text, "pool ", ")"), parts.pool)
+  expect_percent(between(text, "pool ", ")"), parts.new_pool)
 }
 
 fn without_signs(figure: Str) -> Text { figure.replace("$", "").replace("%", "").replace(",", "") }

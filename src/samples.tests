@@ -57,7 +57,7 @@ pub fn chars_in(category: Str) -> List<Char> {
 pub data Sketch {
   pre_money: u8,
   investment: u8,
-  pool: u8,
+  pool_percent: u8,
   shares: u32,
   other_holders: List<u32>,
   notes: List<NoteSketch>,
@@ -104,7 +104,7 @@ pub fn Sketch.terms(self) -> Terms {
   Terms {
     pre_money: @amount(100, @pre_money),
     investor: Investor { name: "Fund", amount: @amount(10, @investment) },
-    pool_percent: @percent(@pool),
+    pool_percent: @percent(@pool_percent),
     holders,
     notes,
   }

@@ -31,7 +31,7 @@ pub fn Solver.of(terms: Terms) -> Solver? {
 pub spec fn has_new_pool(split: Split, terms: Terms, pre_money: Int, cents: Fraction) -> Bool {
   post_money = pre_money + terms.investor.amount.units
   ownership.pays_buyers(split, terms, pre_money)
-    and cents.has_value(split.pool.value() * post_money, split.whole.value())
+    and cents.has_value(split.new_pool.value() * post_money, split.whole.value())
 }
 
 // Give the new pool this value and the buyers their due, and the pool's promise is kept too.
@@ -59,29 +59,29 @@ pub fn value(terms: Terms, pre_money: Integer) -> Fraction {
   // Start with the SAFEs' terms if there were no new pool. Each answer is at least as large as the
   // last, so SAFEs only ever leave their caps. It's exact once none does.
   var safes = solver.safes_covering(fraction.whole(pre_money))
-  spec var pool = 0
-  spec var scale = 1
+  spec var last_pool = 0
+  spec var last_scale = 1
   loop {
-    invariant scale > 0 and safes.on_cap.value() >= 0
+    invariant last_scale > 0 and safes.on_cap.value() >= 0
 
-    // The SAFEs were added up for a new pool of `pool / scale` cents.
-    invariant solver.stakes.add_up_to(safes, true, cents * scale - pool, scale)
+    // The SAFEs were added up for a new pool of `last_pool / last_scale` cents.
+    invariant solver.stakes.add_up_to(safes, true, cents * last_scale - last_pool, last_scale)
 
     // That pool isn't too much.
-    invariant not solver.is_too_much(terms, cents, safes, pool, scale)
+    invariant not solver.is_too_much(terms, cents, safes, last_pool, last_scale)
     decreases safes.on_cap.value()
 
     new_pool = solver.value_given(terms, pre_money, safes)
     next = solver.safes_covering(new_pool.taken_from(pre_money))
-    proof step_is_safe(solver, terms, cents, safes, pool, scale, new_pool, next)
+    proof step_is_safe(solver, terms, cents, safes, last_pool, last_scale, new_pool, next)
     if next.on_cap.compare(safes.on_cap) >= 0 {
       proof solution_tops_up(solver, terms, cents, next, new_pool)
       return new_pool
     }
 
     safes = next
-    spec pool = new_pool.numerator.value()
-    spec scale = new_pool.denominator.value()
+    spec last_pool = new_pool.numerator.value()
+    spec last_scale = new_pool.denominator.value()
   }
 }
 
@@ -94,10 +94,10 @@ pub fn Solver.safes_covering(self, covered: Fraction) -> Total {
   @stakes.total(cap_excludes_pool: true, covered: covered)
 }
 
-// What a new pool of `pool / scale` cents leaves over, times `common` and `scale`, if the SAFEs are
-// held to the terms on which they were added up.
-spec fn Solver.left_over(self, pre_money: Int, safes: Total, pool: Int, scale: Int) -> Int {
-  before_pool = pre_money * scale - pool
+// What a new pool of `new_pool / scale` cents leaves over, times `common` and `scale`, if the SAFEs
+// are held to the terms on which they were added up.
+spec fn Solver.left_over(self, pre_money: Int, safes: Total, new_pool: Int, scale: Int) -> Int {
+  before_pool = pre_money * scale - new_pool
   @stakes.common.value() * before_pool
     - safes.at(before_pool, scale)
     - @stakes.others(pre_money) * scale
@@ -108,14 +108,19 @@ spec fn Solver.surplus(
   terms: Terms,
   pre_money: Int,
   safes: Total,
-  pool: Int,
+  new_pool: Int,
   scale: Int,
 ) -> Int {
   opaque
 
   common = @stakes.common.value()
   whole = (pre_money + terms.investor.amount.units) * (common * scale)
-  ownership.pool_surplus(terms, whole, common * pool, @left_over(pre_money, safes, pool, scale))
+  ownership.pool_surplus(
+    terms,
+    whole,
+    common * new_pool,
+    @left_over(pre_money, safes, new_pool, scale),
+  )
 }
 
 pub spec fn Solver.is_top_up_given(
@@ -125,8 +130,8 @@ pub spec fn Solver.is_top_up_given(
   safes: Total,
   cents: Fraction,
 ) -> Bool {
-  pool = cents.numerator.value()
-  min(pool, @surplus(terms, pre_money, safes, pool, cents.denominator.value())) == 0
+  new_pool = cents.numerator.value()
+  min(new_pool, @surplus(terms, pre_money, safes, new_pool, cents.denominator.value())) == 0
 }
 
 // The new pool's value if the SAFEs were held to the terms on which they were added up.

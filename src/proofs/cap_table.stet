@@ -219,18 +219,18 @@ proof fn total_follows_split(
   price: Fraction,
   notes: [ConvertedNote],
   investor: Int,
-  pool: Int,
+  new_pool: Int,
 ) {
   spec existing = terms.existing()
   spec issued = existing + notes.sum(note => note.shares.value()) + investor
-  spec total = issued + pool
+  spec total = issued + new_pool
   spec (whole, left_over) = (split.whole.value(), split.left_over())
 
   require is_solution(terms, split, existing, price), terms.pool_percent < 100
   require notes.size == terms.notes.size
   require every i in 0..notes.size { is_read_from_split(notes[i], terms, split, i) }
   require is_most_affordable(investor, terms.investor.amount, price)
-  require is_smallest_pool(pool, total, terms)
+  require is_smallest_new_pool(new_pool, total, terms)
 
   claim is_rounded_down(investor, split.investor.value() * existing, left_over)
   claim (total - 1) * left_over < whole * existing
@@ -246,15 +246,15 @@ proof fn total_follows_split(
   rounded_sum(notes, split.notes, existing, left_over)
 
   // The shares outside the pool are no more than the split gives.
-  prove issued * left_over <= (whole - split.pool.value()) * existing
+  prove issued * left_over <= (whole - split.new_pool.value()) * existing
 
   // If there's a new share, the others and the unused ones leave the pool short without it.
   spec unused = terms.unused_pool
   spec outside_pool = hundred_percent - terms.pool_percent.units
   ownership.parts_are_not_negative(terms, terms.pre_money.units, split)
-  if pool > 0 {
+  if new_pool > 0 {
     prove (total - 1) * outside_pool * left_over < (issued - unused) * hundred_percent * left_over
-    prove ((whole - split.pool.value()) * existing - unused * left_over) * hundred_percent
+    prove ((whole - split.new_pool.value()) * existing - unused * left_over) * hundred_percent
       <= whole * existing * outside_pool
   }
 }
@@ -275,7 +275,7 @@ proof fn no_cap_is_shortchanged(
 
   notes_follow_split(terms, split, existing, price, notes)
   rounded_sum(notes, split.notes, existing, left_over)
-  spec before_pool = split.whole.value() - split.investor.value() - split.pool.value()
+  spec before_pool = split.whole.value() - split.investor.value() - split.new_pool.value()
   prove every i in 0..notes.size { has_its_part_of_cap(notes[i], owned) } by {
     spec (note, slices) = (terms.notes[i], split.notes[i].value())
     if note.cap is some(cap) {

@@ -83,13 +83,13 @@ spec fn Stake.in_trial(self, pre_money: Int, before_pool: Int, scale: Int) -> In
   if @note.cap_excludes_pool { @value(before_pool, scale) } else { @value(pre_money, 1) * scale }
 }
 
-// The round with a new pool that's worth `pool / scale` cents.
-pub spec fn Stakes.trial(self, pre_money: Int, pool: Int, scale: Int) -> Trial {
+// The round with a new pool that's worth `new_pool / scale` cents.
+pub spec fn Stakes.trial(self, pre_money: Int, new_pool: Int, scale: Int) -> Trial {
   Trial {
     scale: @common.value() * scale,
     pre_money,
-    pool: @common.value() * pool,
-    notes: @notes.map(stake => stake.in_trial(pre_money, pre_money * scale - pool, scale)),
+    new_pool: @common.value() * new_pool,
+    notes: @notes.map(stake => stake.in_trial(pre_money, pre_money * scale - new_pool, scale)),
   }
 }
 
@@ -108,11 +108,11 @@ pub proof fn total_gives_trial(
   terms: Terms,
   safes: Total,
   pre_money: Int,
-  pool: Int,
+  new_pool: Int,
   scale: Int,
 ) {
-  spec before_pool = pre_money * scale - pool
-  spec guess = stakes.trial(pre_money, pool, scale)
+  spec before_pool = pre_money * scale - new_pool
+  spec guess = stakes.trial(pre_money, new_pool, scale)
 
   require stakes.are_of(terms.notes), pre_money > 0, scale > 0
   require stakes.add_up_to(safes, true, before_pool, scale)

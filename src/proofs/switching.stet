@@ -57,9 +57,9 @@ proof fn fixed_pool_bounds_term(
   }
 
   spec whole = split.whole.value()
-  spec left_out = if note.cap_excludes_pool { split.pool.value() } else { 0 }
+  spec left_out = if note.cap_excludes_pool { split.new_pool.value() } else { 0 }
   spec covered = split.covered_by(note) * post_money
-  ownership.pool_is_within_percentage(terms, whole, split.pool.value(), split.left_over())
+  ownership.pool_is_within_percentage(terms, whole, split.new_pool.value(), split.left_over())
   spec lead = excluded * whole - left_out * hundred_percent
   prove covered * hundred_percent - fixed * whole == lead * post_money
   if excluded <= least_excluded(terms, note) {

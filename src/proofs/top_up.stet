@@ -1,5 +1,5 @@
 // The solver works out the new pool with the SAFEs held to some terms. These lemmas show when
-// that's the true one. In them, a new pool is worth `pool / scale` cents.
+// that's the true one. In them, a new pool is worth `new_pool / scale` cents.
 part of top_up
 
 // The surplus is the larger of two straight lines in the new pool, and both of them rise.
@@ -8,22 +8,22 @@ proof fn surplus_is_larger_line(
   terms: Terms,
   pre_money: Int,
   safes: Total,
-  pool: Int,
+  new_pool: Int,
   scale: Int,
 ) {
   spec weight = solver.stakes.common.value() * terms.existing()
-  spec beyond_target = pool * hundred_percent - target_value(terms, pre_money) * scale
-  spec beyond_gap = pool * (solver.closed_per_cent(terms, safes) * hundred_percent)
+  spec beyond_target = new_pool * hundred_percent - target_value(terms, pre_money) * scale
+  spec beyond_gap = new_pool * (solver.closed_per_cent(terms, safes) * hundred_percent)
     - solver.gap(terms, pre_money, safes) * scale
 
   require solver.is_for(terms), safes.on_cap.value() >= 0
 
   claim weight > 0 and solver.closed_per_cent(terms, safes) > 0
-  claim solver.surplus(terms, pre_money, safes, pool, scale)
+  claim solver.surplus(terms, pre_money, safes, new_pool, scale)
     == max(beyond_target * weight, beyond_gap)
 
-  spec left_over = solver.left_over(pre_money, safes, pool, scale)
-  prove solver.surplus(terms, pre_money, safes, pool, scale)
+  spec left_over = solver.left_over(pre_money, safes, new_pool, scale)
+  prove solver.surplus(terms, pre_money, safes, new_pool, scale)
     == beyond_target * weight + max(left_over, 0) * terms.unused_pool * hundred_percent
   prove beyond_gap == beyond_target * weight + left_over * terms.unused_pool * hundred_percent
 }
@@ -46,10 +46,10 @@ spec fn Solver.is_too_much(
   terms: Terms,
   pre_money: Int,
   safes: Total,
-  pool: Int,
+  new_pool: Int,
   scale: Int,
 ) -> Bool {
-  pool > 0 and @surplus(terms, pre_money, safes, pool, scale) > 0
+  new_pool > 0 and @surplus(terms, pre_money, safes, new_pool, scale) > 0
 }
 
 // The three answers that `value_given` chooses among.
@@ -87,11 +87,11 @@ proof fn larger_line_is_zero(
 }
 
 // How two pools compare with each other follows from how they compare with `top / bottom`.
-proof fn line_rises(first: Fraction, pool: Int, scale: Int, top: Int, bottom: Int) {
+proof fn line_rises(first: Fraction, new_pool: Int, scale: Int, top: Int, bottom: Int) {
   spec (first_pool, first_scale) = (first.numerator.value(), first.denominator.value())
-  spec lead = pool * first_scale - first_pool * scale
+  spec lead = new_pool * first_scale - first_pool * scale
   spec (at_first, at_second) =
-    (first_pool * bottom - top * first_scale, pool * bottom - top * scale)
+    (first_pool * bottom - top * first_scale, new_pool * bottom - top * scale)
 
   require scale > 0, bottom > 0
 
@@ -106,15 +106,15 @@ proof fn more_is_too_much(
   pre_money: Int,
   safes: Total,
   found: Fraction,
-  pool: Int,
+  new_pool: Int,
   scale: Int,
 ) {
   require solver.is_for(terms), safes.on_cap.value() >= 0, scale > 0
   require solver.is_top_up_given(terms, pre_money, safes, found)
-  claim solver.is_too_much(terms, pre_money, safes, pool, scale)
-    == (pool * found.denominator.value() > found.numerator.value() * scale)
+  claim solver.is_too_much(terms, pre_money, safes, new_pool, scale)
+    == (new_pool * found.denominator.value() > found.numerator.value() * scale)
 
-  surplus_is_larger_line(solver, terms, pre_money, safes, pool, scale)
+  surplus_is_larger_line(solver, terms, pre_money, safes, new_pool, scale)
   surplus_is_larger_line(
     solver,
     terms,
@@ -123,10 +123,10 @@ proof fn more_is_too_much(
     found.numerator.value(),
     found.denominator.value(),
   )
-  line_rises(found, pool, scale, target_value(terms, pre_money), hundred_percent)
+  line_rises(found, new_pool, scale, target_value(terms, pre_money), hundred_percent)
   line_rises(
     found,
-    pool,
+    new_pool,
     scale,
     solver.gap(terms, pre_money, safes),
     solver.closed_per_cent(terms, safes) * hundred_percent,
@@ -139,18 +139,18 @@ proof fn surplus_is_true(
   terms: Terms,
   pre_money: Int,
   safes: Total,
-  pool: Int,
+  new_pool: Int,
   scale: Int,
 ) {
-  spec guess = solver.stakes.trial(pre_money, pool, scale)
+  spec guess = solver.stakes.trial(pre_money, new_pool, scale)
 
   require solver.is_for(terms), pre_money > 0, scale > 0
-  require solver.stakes.add_up_to(safes, true, pre_money * scale - pool, scale)
+  require solver.stakes.add_up_to(safes, true, pre_money * scale - new_pool, scale)
 
   claim guess.pays_notes(terms)
-  claim guess.surplus(terms) == solver.surplus(terms, pre_money, safes, pool, scale)
+  claim guess.surplus(terms) == solver.surplus(terms, pre_money, safes, new_pool, scale)
 
-  note_values.total_gives_trial(solver.stakes, terms, safes, pre_money, pool, scale)
+  note_values.total_gives_trial(solver.stakes, terms, safes, pre_money, new_pool, scale)
 }
 
 // One step of `value`. The SAFEs were added up for a pool that wasn't too much, and `found` is the
@@ -165,8 +165,8 @@ proof fn step_is_safe(
   found: Fraction,
   next: Total,
 ) {
-  spec (pool, scale) = (found.numerator.value(), found.denominator.value())
-  spec (last_covered, covered) = (pre_money * last_scale - last_pool, pre_money * scale - pool)
+  spec (new_pool, scale) = (found.numerator.value(), found.denominator.value())
+  spec (last_covered, covered) = (pre_money * last_scale - last_pool, pre_money * scale - new_pool)
 
   require solver.is_for(terms), last_scale > 0, safes.on_cap.value() >= 0
   require solver.stakes.add_up_to(safes, true, last_covered, last_scale)
@@ -174,7 +174,7 @@ proof fn step_is_safe(
   require solver.is_top_up_given(terms, pre_money, safes, found)
   require solver.stakes.add_up_to(next, true, covered, scale)
 
-  claim not solver.is_too_much(terms, pre_money, next, pool, scale)
+  claim not solver.is_too_much(terms, pre_money, next, new_pool, scale)
   claim if next.on_cap.value() >= safes.on_cap.value() {
     solver.is_top_up_given(terms, pre_money, next, found)
   }
@@ -187,12 +187,12 @@ proof fn step_is_safe(
     solver.stakes, terms.notes, next, covered, scale, safes, last_covered, last_scale,
   )
   spec (before, after) = (
-    solver.left_over(pre_money, safes, pool, scale),
-    solver.left_over(pre_money, next, pool, scale),
+    solver.left_over(pre_money, safes, new_pool, scale),
+    solver.left_over(pre_money, next, new_pool, scale),
   )
   mul_monotonic(max(after, 0), max(before, 0), terms.unused_pool)
-  prove solver.surplus(terms, pre_money, next, pool, scale)
-    <= solver.surplus(terms, pre_money, safes, pool, scale)
+  prove solver.surplus(terms, pre_money, next, new_pool, scale)
+    <= solver.surplus(terms, pre_money, safes, new_pool, scale)
   if next.on_cap.value() >= safes.on_cap.value() {
     steeper_stays_below(
       next.on_discount.value() - safes.on_discount.value(),
@@ -225,16 +225,16 @@ proof fn solution_tops_up(
   safes: Total,
   found: Fraction,
 ) {
-  spec (pool, scale) = (found.numerator.value(), found.denominator.value())
+  spec (new_pool, scale) = (found.numerator.value(), found.denominator.value())
 
   require solver.is_for(terms), pre_money > 0
-  require solver.stakes.add_up_to(safes, true, pre_money * scale - pool, scale)
+  require solver.stakes.add_up_to(safes, true, pre_money * scale - new_pool, scale)
   require solver.is_top_up_given(terms, pre_money, safes, found)
 
   claim tops_up(terms, pre_money, found)
 
-  spec guess = solver.stakes.trial(pre_money, pool, scale)
-  surplus_is_true(solver, terms, pre_money, safes, pool, scale)
+  spec guess = solver.stakes.trial(pre_money, new_pool, scale)
+  surplus_is_true(solver, terms, pre_money, safes, new_pool, scale)
   prove every split: Split {
     if has_new_pool(split, terms, pre_money, found) {
       ownership.keeps_promises(split, terms, pre_money)
@@ -257,9 +257,9 @@ proof fn whole_pool_tops_up(terms: Terms, pre_money: Int, found: Fraction) {
     }
   } by {
     spec excess =
-      split.pool.value() * hundred_percent - terms.pool_percent.units * split.whole.value()
+      split.new_pool.value() * hundred_percent - terms.pool_percent.units * split.whole.value()
     prove excess * (pre_money + terms.investor.amount.units) * found.denominator.value() == 0
-    prove excess == 0 and split.pool.value() >= 0
+    prove excess == 0 and split.new_pool.value() >= 0
   }
 }
 
@@ -270,19 +270,19 @@ pub proof fn held_terms_show_excess(
   pre_money: Int,
   safes: Total,
   found: Fraction,
-  pool: Int,
+  new_pool: Int,
   scale: Int,
 ) {
-  spec guess = solver.stakes.trial(pre_money, pool, scale)
+  spec guess = solver.stakes.trial(pre_money, new_pool, scale)
 
   require solver.is_for(terms), pre_money > 0, scale > 0, safes.on_cap.value() >= 0
-  require solver.stakes.add_up_to(safes, true, pre_money * scale - pool, scale)
+  require solver.stakes.add_up_to(safes, true, pre_money * scale - new_pool, scale)
   require solver.is_top_up_given(terms, pre_money, safes, found)
 
   claim guess.pays_notes(terms)
   claim guess.has_too_much(terms)
-    == (pool * found.denominator.value() > found.numerator.value() * scale)
+    == (new_pool * found.denominator.value() > found.numerator.value() * scale)
 
-  surplus_is_true(solver, terms, pre_money, safes, pool, scale)
-  more_is_too_much(solver, terms, pre_money, safes, found, pool, scale)
+  surplus_is_true(solver, terms, pre_money, safes, new_pool, scale)
+  more_is_too_much(solver, terms, pre_money, safes, found, new_pool, scale)
 }

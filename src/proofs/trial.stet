@@ -5,9 +5,9 @@ import ../terms { Note, Terms, hundred_percent }
 
 // `pre_money` is in cents. The new pool and the notes are given by their value at the round's
 // price, in cents times `scale`.
-pub spec data Trial { scale: Int, pre_money: Int, pool: Int, notes: List<Int> }
+pub spec data Trial { scale: Int, pre_money: Int, new_pool: Int, notes: List<Int> }
 
-pub spec fn Trial.before_pool(self) -> Int { @pre_money * @scale - @pool }
+pub spec fn Trial.before_pool(self) -> Int { @pre_money * @scale - @new_pool }
 pub spec fn Trial.left_over(self) -> Int { @before_pool() - @notes.sum() }
 
 pub spec fn Trial.covered_by(self, note: Note) -> Int {
@@ -25,12 +25,12 @@ pub spec fn Trial.whole(self, terms: Terms) -> Int {
 }
 
 pub spec fn Trial.surplus(self, terms: Terms) -> Int {
-  pool_surplus(terms, @whole(terms), @pool, @left_over())
+  pool_surplus(terms, @whole(terms), @new_pool, @left_over())
 }
 
 // A solution has enough in its new pool, and not too much.
-pub spec fn Trial.has_enough(self, terms: Terms) -> Bool { @pool >= 0 and @surplus(terms) >= 0 }
-pub spec fn Trial.has_too_much(self, terms: Terms) -> Bool { @pool > 0 and @surplus(terms) > 0 }
+pub spec fn Trial.has_enough(self, terms: Terms) -> Bool { @new_pool >= 0 and @surplus(terms) >= 0 }
+pub spec fn Trial.has_too_much(self, terms: Terms) -> Bool { @new_pool > 0 and @surplus(terms) > 0 }
 
 // What the investor and the whole of the pool's percentage leave, times `hundred_percent`.
 spec fn Trial.room(self, terms: Terms) -> Int {
@@ -41,7 +41,7 @@ spec fn Trial.times(self, factor: Int) -> Trial {
   Trial {
     scale: @scale * factor,
     pre_money: @pre_money,
-    pool: @pool * factor,
+    new_pool: @new_pool * factor,
     notes: @notes.map(value => value * factor),
   }
 }
@@ -50,7 +50,7 @@ pub spec fn of_split(split: Split, terms: Terms, pre_money: Int) -> Trial {
   Trial {
     scale: split.whole.value(),
     pre_money,
-    pool: split.pool.value(),
+    new_pool: split.new_pool.value(),
     notes: split.notes.map(slices => slices.value()),
   }.in_value(pre_money + terms.investor.amount.units)
 }
@@ -65,10 +65,10 @@ proof fn sum_scales(values: [Int], factor: Int) {
   if values.size > 0 { sum_scales(values[1..], factor) }
 }
 
-proof fn surplus_scales(terms: Terms, whole: Int, pool: Int, left_over: Int, factor: Int) {
+proof fn surplus_scales(terms: Terms, whole: Int, new_pool: Int, left_over: Int, factor: Int) {
   require factor > 0
-  claim pool_surplus(terms, whole * factor, pool * factor, left_over * factor)
-    == pool_surplus(terms, whole, pool, left_over) * factor
+  claim pool_surplus(terms, whole * factor, new_pool * factor, left_over * factor)
+    == pool_surplus(terms, whole, new_pool, left_over) * factor
 }
 
 pub proof fn better_term_scales(note: Note, value: Int, scale: Int, covered: Int, factor: Int) {
@@ -111,18 +111,18 @@ proof fn scale_is_no_matter(terms: Terms, trial: Trial, factor: Int) {
 pub proof fn split_is_trial(split: Split, terms: Terms, pre_money: Int) {
   spec trial = of_split(split, terms, pre_money)
   spec post_money = pre_money + terms.investor.amount.units
-  spec (whole, pool) = (split.whole.value(), split.pool.value())
+  spec (whole, new_pool) = (split.whole.value(), split.new_pool.value())
 
   require pre_money > 0, ownership.pays_buyers(split, terms, pre_money)
 
   claim trial.pays_notes(terms)
   claim trial.left_over() == split.left_over() * post_money
-  claim ownership.is_topped_up(terms, whole, pool, split.left_over())
+  claim ownership.is_topped_up(terms, whole, new_pool, split.left_over())
     == (trial.has_enough(terms) and not trial.has_too_much(terms))
 
   sum_scales(split.notes.map(slices => slices.value()), post_money)
-  surplus_scales(terms, whole, pool, split.left_over(), post_money)
-  prove trial.surplus(terms) == pool_surplus(terms, whole, pool, split.left_over()) * post_money
+  surplus_scales(terms, whole, new_pool, split.left_over(), post_money)
+  prove trial.surplus(terms) == pool_surplus(terms, whole, new_pool, split.left_over()) * post_money
   prove every i in 0..trial.notes.size {
     gets_better_term(terms.notes[i], trial.notes[i], 1, whole, trial.covered_by(terms.notes[i]))
   } by {
@@ -215,7 +215,7 @@ proof fn notes_are_not_negative(terms: Terms, trial: Trial) {
 // At one valuation, the new pool decides all the rest.
 pub proof fn same_pool_is_same_trial(terms: Terms, first: Trial, second: Trial) {
   require first.pays_notes(terms), second.pays_notes(terms), first.pre_money == second.pre_money
-  require first.pool * second.scale == second.pool * first.scale
+  require first.new_pool * second.scale == second.new_pool * first.scale
 
   claim first.left_over() * second.scale == second.left_over() * first.scale
   claim first.has_enough(terms) == second.has_enough(terms)
@@ -305,7 +305,7 @@ proof fn notes_fit(terms: Terms, trial: Trial) {
   claim trial.notes.sum() * hundred_percent < trial.room(terms)
 
   terms.has_holders()
-  spec lacking = terms.pool_percent.units * trial.whole(terms) - trial.pool * hundred_percent
+  spec lacking = terms.pool_percent.units * trial.whole(terms) - trial.new_pool * hundred_percent
   if lacking > 0 {
     unused_part_is_smaller(terms, trial.left_over() * hundred_percent, lacking)
   }
@@ -333,8 +333,8 @@ proof fn remains_at_one_scale(terms: Terms, low: Trial, high: Trial) {
   notes_fit(terms, low)
   notes_are_not_negative(terms, low)
   room_grows(terms, low, high)
-  ownership.pool_is_within_percentage(terms, low.whole(terms), low.pool, low.left_over())
-  ownership.pool_is_within_percentage(terms, high.whole(terms), high.pool, high.left_over())
+  ownership.pool_is_within_percentage(terms, low.whole(terms), low.new_pool, low.left_over())
+  ownership.pool_is_within_percentage(terms, high.whole(terms), high.new_pool, high.left_over())
   if high.left_over() <= 0 {
     // The unused shares would count for nothing, and no note would take a larger part of the room.
     prove high.before_pool() * hundred_percent == high_room
