@@ -144,7 +144,7 @@ pub fn divide(terms: Terms, pre_money: Integer) -> Split {
       :cap(_) => stakes[at].numerator_over(split.covered(note))
     }
 
-    proof stake_is_better_term(
+    proof chosen_term_is_better(
       note,
       chosen[at],
       slices.value(),
@@ -190,7 +190,7 @@ proof fn cap_covers_slices(
   fraction.multiple_is_divisible(common, stake_denominator, scale)
 }
 
-proof fn stake_is_better_term(
+proof fn chosen_term_is_better(
   note: Note,
   term: Term,
   slices: Int,

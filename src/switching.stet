@@ -123,10 +123,10 @@ spec fn takes_cap_above(terms: Terms, note: Note, valuation: Int) -> Bool {
 }
 
 // All that decides a note's switch, within one round. Its own amount doesn't.
-data NoteTerms { discount_percent: Discount, cap: Amount?, cap_excludes_pool: Bool }
+data SwitchKey { discount_percent: Discount, cap: Amount?, cap_excludes_pool: Bool }
 
-fn NoteTerms.of(note: Note) -> NoteTerms {
-  NoteTerms {
+fn SwitchKey.of(note: Note) -> SwitchKey {
+  SwitchKey {
     discount_percent: note.discount_percent,
     cap: note.cap,
     cap_excludes_pool: note.cap_excludes_pool,
@@ -141,18 +141,18 @@ fn each_last_on_discount(terms: Terms) -> List<Integer?> {
   claim every i, note in terms.notes { is_last_on_discount(terms, note, result[i]) }
 
   solver = Solver.of(terms)
-  var valuations = List<Integer?>(), first_on = Map<NoteTerms, Size>()
+  var valuations = List<Integer?>(), first_on = Map<SwitchKey, Size>()
   for at, note in terms.notes {
     invariant valuations.size == at
     invariant every i in 0..at { is_last_on_discount(terms, terms.notes[i], valuations[i]) }
-    invariant every signed, first in first_on {
-      first < at and NoteTerms.of(terms.notes[first]) == signed
+    invariant every key, first in first_on {
+      first < at and SwitchKey.of(terms.notes[first]) == key
     }
 
-    if first_on.get(NoteTerms.of(note)) is some(first) {
+    if first_on.get(SwitchKey.of(note)) is some(first) {
       valuations.push(valuations[first])
     } else {
-      first_on[NoteTerms.of(note)] = at
+      first_on[SwitchKey.of(note)] = at
       valuations.push(last_on_discount(terms, note, solver))
     }
   }

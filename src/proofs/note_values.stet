@@ -10,7 +10,7 @@ spec fn Stake.value(self, covered: Int, scale: Int) -> Int {
   }
 }
 
-proof fn stake_is_better_term(stake: Stake, common: Int, covered: Int, scale: Int) {
+proof fn stake_has_higher_value(stake: Stake, common: Int, covered: Int, scale: Int) {
   spec value = stake.value(covered, scale)
 
   require stake.is_over(common), common > 0, scale > 0
@@ -47,7 +47,7 @@ proof fn sums_are_below(
       + caps(stakes, excludes, other_covered, other_scale) * other_covered
 
   if stakes.size > 0 {
-    stake_is_better_term(stakes[0], common, other_covered, other_scale)
+    stake_has_higher_value(stakes[0], common, other_covered, other_scale)
     sums_are_below(stakes[1..], common, excludes, covered, scale, other_covered, other_scale)
   }
 }
@@ -132,9 +132,9 @@ pub proof fn total_gives_trial(
   } by {
     spec (stake, common) = (stakes.notes[i], stakes.common.value())
     if stake.note.cap_excludes_pool {
-      stake_is_better_term(stake, common, before_pool, scale)
+      stake_has_higher_value(stake, common, before_pool, scale)
     } else {
-      stake_is_better_term(stake, common, pre_money, 1)
+      stake_has_higher_value(stake, common, pre_money, 1)
       trial.better_term_scales(
         stake.note,
         stake.value(pre_money, 1),
