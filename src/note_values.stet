@@ -11,6 +11,14 @@ import ./terms { Note, Terms, hundred_percent }
 
 part proofs/note_values
 
+// Here a SAFE is a note whose cap leaves out the new pool, so its value depends on that pool. Every
+// other note is ordinary, including one with no cap.
+pub type CapKind = safe | ordinary
+
+fn CapKind.of(note: Note) -> CapKind {
+  if note.cap_excludes_pool { :safe } else { :ordinary }
+}
+
 // A note's `conversion.stake` on each term, times the common denominator.
 pub data Stake { note: Note, on_discount: Integer, on_cap: Integer }
 
@@ -57,9 +65,9 @@ pub spec fn Total.at(self, covered: Int, scale: Int) -> Int {
   @on_discount.value() * scale + @on_cap.value() * covered
 }
 
-spec fn discounts(stakes: [Stake], excludes: Bool, covered: Int, scale: Int) -> Int {
+spec fn discounts(stakes: [Stake], kind: CapKind, covered: Int, scale: Int) -> Int {
   stakes.sum(stake => {
-    is_counted = stake.note.cap_excludes_pool == excludes
+    is_counted = CapKind.of(stake.note) == kind
     if is_counted and not is_cap_better(stake.note, covered, scale) {
       stake.on_discount.value()
     } else {
@@ -68,36 +76,36 @@ spec fn discounts(stakes: [Stake], excludes: Bool, covered: Int, scale: Int) -> 
   })
 }
 
-spec fn caps(stakes: [Stake], excludes: Bool, covered: Int, scale: Int) -> Int {
+spec fn caps(stakes: [Stake], kind: CapKind, covered: Int, scale: Int) -> Int {
   stakes.sum(stake => {
-    is_counted = stake.note.cap_excludes_pool == excludes
+    is_counted = CapKind.of(stake.note) == kind
     if is_counted and is_cap_better(stake.note, covered, scale) { stake.on_cap.value() } else { 0 }
   })
 }
 
-pub spec fn Stakes.add_up_to(self, total: Total, excludes: Bool, covered: Int, scale: Int) -> Bool {
-  total.on_discount.value() == discounts(@notes, excludes, covered, scale)
-    and total.on_cap.value() == caps(@notes, excludes, covered, scale)
+pub spec fn Stakes.add_up_to(self, total: Total, kind: CapKind, covered: Int, scale: Int) -> Bool {
+  total.on_discount.value() == discounts(@notes, kind, covered, scale)
+    and total.on_cap.value() == caps(@notes, kind, covered, scale)
 }
 
-// What the notes that don't depend on the new pool are worth, times `common`.
-pub spec fn Stakes.others(self, pre_money: Int) -> Int {
-  discounts(@notes, false, pre_money, 1) + caps(@notes, false, pre_money, 1) * pre_money
+// What the ordinary notes are worth, times `common`.
+pub spec fn Stakes.ordinary_value(self, pre_money: Int) -> Int {
+  discounts(@notes, :ordinary, pre_money, 1) + caps(@notes, :ordinary, pre_money, 1) * pre_money
 }
 
 // Adds up the notes with one kind of cap, each on the term that's better if it covers `covered`.
-pub fn Stakes.total(self, cap_excludes_pool: Bool, covered: Fraction) -> Total {
+pub fn Stakes.total(self, kind: CapKind, covered: Fraction) -> Total {
   spec cents = covered.numerator.value()
   spec scale = covered.denominator.value()
-  claim @add_up_to(result, cap_excludes_pool, cents, scale)
+  claim @add_up_to(result, kind, cents, scale)
   claim if every stake in @notes { stake.on_cap.value() >= 0 } { result.on_cap.value() >= 0 }
 
   var on_discount = Integer.from_int(0), on_cap = Integer.from_int(0)
   for at, stake in @notes {
-    invariant on_discount.value() == discounts(@notes[..at], cap_excludes_pool, cents, scale)
-    invariant on_cap.value() == caps(@notes[..at], cap_excludes_pool, cents, scale)
+    invariant on_discount.value() == discounts(@notes[..at], kind, cents, scale)
+    invariant on_cap.value() == caps(@notes[..at], kind, cents, scale)
 
-    if stake.note.cap_excludes_pool != cap_excludes_pool { continue }
+    if CapKind.of(stake.note) != kind { continue }
     match conversion.better_term(stake.note, covered) {
       :discount => on_discount = on_discount.add(stake.on_discount)
       :cap(_) => on_cap = on_cap.add(stake.on_cap)

@@ -1,8 +1,8 @@
 // What the new pool is worth at the round's price, when unused shares already fill some of it.
 //
 // The unused shares are a fixed part of what's left over for the existing shares. A larger new pool
-// leaves less over, but also shrinks each note whose cap excludes it, and may change that note's
-// term. Here such a note is called a SAFE.
+// leaves less over, but also shrinks each SAFE, since its cap excludes that pool, and may change
+// the SAFE's term.
 import big { Integer }
 import ./fraction { Fraction }
 import ./note_values { Stakes, Total }
@@ -65,7 +65,7 @@ pub fn value(terms: Terms, pre_money: Integer) -> Fraction {
     invariant last_scale > 0 and safes.on_cap.value() >= 0
 
     // The SAFEs were added up for a new pool of `last_pool / last_scale` cents.
-    invariant solver.stakes.add_up_to(safes, true, cents * last_scale - last_pool, last_scale)
+    invariant solver.stakes.add_up_to(safes, :safe, cents * last_scale - last_pool, last_scale)
 
     // That pool isn't too much.
     invariant not solver.is_too_much(terms, cents, safes, last_pool, last_scale)
@@ -90,9 +90,7 @@ fn whole_pool(terms: Terms, pre_money: Integer) -> Fraction {
   Fraction(post_money.mul_int(terms.pool_percent.units), Integer.from_int(hundred_percent))
 }
 
-pub fn Solver.safes_covering(self, covered: Fraction) -> Total {
-  @stakes.total(cap_excludes_pool: true, covered: covered)
-}
+pub fn Solver.safes_covering(self, covered: Fraction) -> Total { @stakes.total(:safe, covered) }
 
 // What a new pool of `new_pool / scale` cents leaves over, times `common` and `scale`, if the SAFEs
 // are held to the terms on which they were added up.
@@ -100,7 +98,7 @@ spec fn Solver.left_over(self, pre_money: Int, safes: Total, new_pool: Int, scal
   before_pool = pre_money * scale - new_pool
   @stakes.common.value() * before_pool
     - safes.at(before_pool, scale)
-    - @stakes.others(pre_money) * scale
+    - @stakes.ordinary_value(pre_money) * scale
 }
 
 spec fn Solver.surplus(
@@ -140,12 +138,12 @@ pub fn Solver.value_given(self, terms: Terms, pre_money: Integer, safes: Total) 
   claim @is_top_up_given(terms, pre_money.value(), safes, result)
 
   common = @stakes.common
-  others = @stakes.total(cap_excludes_pool: false, covered: fraction.whole(pre_money))
+  ordinary = @stakes.total(:ordinary, fraction.whole(pre_money))
 
   // What would be left over with no new pool, times `common`.
-  left_over = pre_money.mul(common.sub(safes.on_cap).sub(others.on_cap))
+  left_over = pre_money.mul(common.sub(safes.on_cap).sub(ordinary.on_cap))
     .sub(safes.on_discount)
-    .sub(others.on_discount)
+    .sub(ordinary.on_discount)
 
   // Each cent of new pool closes less than a cent of the gap, since it dilutes the unused shares.
   // Both amounts are multiplied by `common` and the number of existing shares.

@@ -34,21 +34,21 @@ proof fn stake_has_higher_value(stake: Stake, common: Int, covered: Int, scale: 
 proof fn sums_are_below(
   stakes: [Stake],
   common: Int,
-  excludes: Bool,
+  kind: CapKind,
   covered: Int,
   scale: Int,
   other_covered: Int,
   other_scale: Int,
 ) {
   require common > 0, other_scale > 0, every stake in stakes { stake.is_over(common) }
-  claim discounts(stakes, excludes, covered, scale) * other_scale
-      + caps(stakes, excludes, covered, scale) * other_covered
-    <= discounts(stakes, excludes, other_covered, other_scale) * other_scale
-      + caps(stakes, excludes, other_covered, other_scale) * other_covered
+  claim discounts(stakes, kind, covered, scale) * other_scale
+      + caps(stakes, kind, covered, scale) * other_covered
+    <= discounts(stakes, kind, other_covered, other_scale) * other_scale
+      + caps(stakes, kind, other_covered, other_scale) * other_covered
 
   if stakes.size > 0 {
     stake_has_higher_value(stakes[0], common, other_covered, other_scale)
-    sums_are_below(stakes[1..], common, excludes, covered, scale, other_covered, other_scale)
+    sums_are_below(stakes[1..], common, kind, covered, scale, other_covered, other_scale)
   }
 }
 
@@ -64,14 +64,14 @@ pub proof fn held_terms_give_no_more(
   scale: Int,
 ) {
   require stakes.are_of(notes), scale > 0
-  require stakes.add_up_to(held, true, held_covered, held_scale),
-    stakes.add_up_to(better, true, covered, scale)
+  require stakes.add_up_to(held, :safe, held_covered, held_scale),
+    stakes.add_up_to(better, :safe, covered, scale)
   claim held.at(covered, scale) <= better.at(covered, scale)
 
   sums_are_below(
     stakes.notes,
     stakes.common.value(),
-    true,
+    :safe,
     held_covered,
     held_scale,
     covered,
@@ -95,10 +95,12 @@ pub spec fn Stakes.trial(self, pre_money: Int, new_pool: Int, scale: Int) -> Tri
 
 proof fn values_add_up(stakes: [Stake], pre_money: Int, before_pool: Int, scale: Int) {
   claim stakes.map(stake => stake.in_trial(pre_money, before_pool, scale)).sum()
-    == discounts(stakes, true, before_pool, scale) * scale
-      + caps(stakes, true, before_pool, scale) * before_pool
-      + (discounts(stakes, false, pre_money, 1) + caps(stakes, false, pre_money, 1) * pre_money)
-        * scale
+    == discounts(stakes, :safe, before_pool, scale) * scale
+      + caps(stakes, :safe, before_pool, scale) * before_pool
+      + (
+        discounts(stakes, :ordinary, pre_money, 1)
+          + caps(stakes, :ordinary, pre_money, 1) * pre_money
+      ) * scale
 
   if stakes.size > 0 { values_add_up(stakes[1..], pre_money, before_pool, scale) }
 }
@@ -115,10 +117,10 @@ pub proof fn total_gives_trial(
   spec guess = stakes.trial(pre_money, new_pool, scale)
 
   require stakes.are_of(terms.notes), pre_money > 0, scale > 0
-  require stakes.add_up_to(safes, true, before_pool, scale)
+  require stakes.add_up_to(safes, :safe, before_pool, scale)
 
   claim guess.pays_notes(terms)
-  claim guess.notes.sum() == safes.at(before_pool, scale) + stakes.others(pre_money) * scale
+  claim guess.notes.sum() == safes.at(before_pool, scale) + stakes.ordinary_value(pre_money) * scale
 
   values_add_up(stakes.notes, pre_money, before_pool, scale)
   prove every i in 0..terms.notes.size {

@@ -173,7 +173,7 @@ proof fn held_terms_show_side(
     conversion.is_cap_better(note, valuation * scale - new_pool.numerator.value(), scale)
 
   require terms.pool_percent < 100, note.cap == cap, note.cap_excludes_pool, solver.is_for(terms)
-  require solver.stakes.add_up_to(safes, true, cap.units * hundred_percent, paid),
+  require solver.stakes.add_up_to(safes, :safe, cap.units * hundred_percent, paid),
     safes.on_cap.value() >= 0
   require valuation > 0, solver.is_top_up_given(terms, valuation, safes, new_pool)
 

@@ -145,7 +145,7 @@ proof fn surplus_is_true(
   spec guess = solver.stakes.trial(pre_money, new_pool, scale)
 
   require solver.is_for(terms), pre_money > 0, scale > 0
-  require solver.stakes.add_up_to(safes, true, pre_money * scale - new_pool, scale)
+  require solver.stakes.add_up_to(safes, :safe, pre_money * scale - new_pool, scale)
 
   claim guess.pays_notes(terms)
   claim guess.surplus(terms) == solver.surplus(terms, pre_money, safes, new_pool, scale)
@@ -169,10 +169,10 @@ proof fn step_is_safe(
   spec (last_covered, covered) = (pre_money * last_scale - last_pool, pre_money * scale - new_pool)
 
   require solver.is_for(terms), last_scale > 0, safes.on_cap.value() >= 0
-  require solver.stakes.add_up_to(safes, true, last_covered, last_scale)
+  require solver.stakes.add_up_to(safes, :safe, last_covered, last_scale)
   require not solver.is_too_much(terms, pre_money, safes, last_pool, last_scale)
   require solver.is_top_up_given(terms, pre_money, safes, found)
-  require solver.stakes.add_up_to(next, true, covered, scale)
+  require solver.stakes.add_up_to(next, :safe, covered, scale)
 
   claim not solver.is_too_much(terms, pre_money, next, new_pool, scale)
   claim if next.on_cap.value() >= safes.on_cap.value() {
@@ -228,7 +228,7 @@ proof fn solution_tops_up(
   spec (new_pool, scale) = (found.numerator.value(), found.denominator.value())
 
   require solver.is_for(terms), pre_money > 0
-  require solver.stakes.add_up_to(safes, true, pre_money * scale - new_pool, scale)
+  require solver.stakes.add_up_to(safes, :safe, pre_money * scale - new_pool, scale)
   require solver.is_top_up_given(terms, pre_money, safes, found)
 
   claim tops_up(terms, pre_money, found)
@@ -276,7 +276,7 @@ pub proof fn held_terms_show_excess(
   spec guess = solver.stakes.trial(pre_money, new_pool, scale)
 
   require solver.is_for(terms), pre_money > 0, scale > 0, safes.on_cap.value() >= 0
-  require solver.stakes.add_up_to(safes, true, pre_money * scale - new_pool, scale)
+  require solver.stakes.add_up_to(safes, :safe, pre_money * scale - new_pool, scale)
   require solver.is_top_up_given(terms, pre_money, safes, found)
 
   claim guess.pays_notes(terms)
