@@ -34,14 +34,38 @@ pub data ConvertedNote { note: Note, term: Term, price: Fraction, shares: Intege
 // The promises leave nothing for the existing holders.
 pub data Overpromised { split: Split }
 
+// The promises in SPEC.md come first. Then come those about prices, those about whole shares, and
+// last the ones that rule out a senseless table or a crash.
 pub fn settle(terms: Terms) -> CapTable {
-  // Any terms are either solved or refused. The big-number library multiplies by recursion.
-  claim terminates
-  claim never panics except ["deep recursion"]
+  // Each note converts on whichever of its terms gives it more shares at the final price.
+  claim if succeeds {
+    result.notes.size == terms.notes.size and every i in 0..terms.notes.size {
+      is_best_conversion(result.notes[i], terms.notes[i], terms, result.split, result.price)
+    }
+  }
+
+  // Existing holders and the unused pool keep exactly the shares they had.
+  claim if succeeds {
+    result.holders == terms.holders and result.unused_pool == terms.unused_pool
+  }
+
+  // All holdings sum to the total.
+  claim if succeeds {
+    result.total.value()
+      == result.holders.sum(holder => holder.shares)
+        + result.notes.sum(note => note.shares.value())
+        + result.investor.value()
+        + result.unused_pool
+        + result.new_pool.value()
+  }
 
   // Terms are refused just when their exact solution leaves nothing over.
   claim if fails Overpromised { split } {
     keeps_promises(split, terms, terms.pre_money.units) and split.left_over() <= 0
+  }
+
+  claim if succeeds {
+    keeps_promises(result.split, terms, terms.pre_money.units) and result.split.left_over() > 0
   }
 
   // A refusal's figures are those of the same terms with no unused pool.
@@ -49,21 +73,11 @@ pub fn settle(terms: Terms) -> CapTable {
     keeps_promises(split, Terms { ..terms, unused_pool: 0 }, terms.pre_money.units)
   }
 
-  claim if succeeds {
-    keeps_promises(result.split, terms, terms.pre_money.units) and result.split.left_over() > 0
-  }
-
   // At the price, the existing shares are worth exactly their part of the post-money valuation.
   claim if succeeds {
     terms.existing() * result.price.numerator.value() * result.split.whole.value()
       == (terms.pre_money.units + terms.investor.amount.units) * result.split.left_over()
         * result.price.denominator.value()
-  }
-
-  claim if succeeds {
-    result.notes.size == terms.notes.size and every i in 0..terms.notes.size {
-      is_best_conversion(result.notes[i], terms.notes[i], terms, result.split, result.price)
-    }
   }
 
   // Whole shares can tie close to a switch, so the exact prices decide which term is reported.
@@ -76,21 +90,6 @@ pub fn settle(terms: Terms) -> CapTable {
   // Whatever its terms say, an early backer never pays more for a share than the new investor.
   claim if succeeds {
     every note in result.notes { not note.price.exceeds(result.price) }
-  }
-
-  // However the pool is topped up, a note with a cap isn't shortchanged. To within a share, it owns
-  // at least its amount's part of the cap, among the holders, the unused pool and the notes.
-  claim if succeeds {
-    owned = terms.existing() + result.notes.sum(note => note.shares.value())
-    every converted in result.notes { has_its_part_of_cap(converted, owned) }
-  }
-
-  claim if succeeds {
-    is_most_affordable(result.investor.value(), terms.investor.amount, result.price)
-  }
-
-  claim if succeeds {
-    is_smallest_new_pool(result.new_pool.value(), result.total.value(), terms)
   }
 
   // The notes and the investor get their exact part of the split, rounded down. The slices that are
@@ -106,6 +105,23 @@ pub fn settle(terms: Terms) -> CapTable {
           split.left_over(),
         )
       }
+  }
+
+  // The investor gets every whole share that its money pays for.
+  claim if succeeds {
+    is_most_affordable(result.investor.value(), terms.investor.amount, result.price)
+  }
+
+  // However the pool is topped up, a note with a cap isn't shortchanged. To within a share, it owns
+  // at least its amount's part of the cap, among the holders, the unused pool and the notes.
+  claim if succeeds {
+    owned = terms.existing() + result.notes.sum(note => note.shares.value())
+    every converted in result.notes { has_its_part_of_cap(converted, owned) }
+  }
+
+  // The new pool is the fewest shares that bring both pools to their percentage of the total.
+  claim if succeeds {
+    is_smallest_new_pool(result.new_pool.value(), result.total.value(), terms)
   }
 
   // Rounding adds less than one share to the exact total, so it can't dilute the existing holders
@@ -126,18 +142,9 @@ pub fn settle(terms: Terms) -> CapTable {
     }
   }
 
-  claim if succeeds {
-    result.holders == terms.holders and result.unused_pool == terms.unused_pool
-  }
-
-  claim if succeeds {
-    result.total.value()
-      == result.holders.sum(holder => holder.shares)
-        + result.notes.sum(note => note.shares.value())
-        + result.investor.value()
-        + result.unused_pool
-        + result.new_pool.value()
-  }
+  // Any terms are either solved or refused. The big-number library multiplies by recursion.
+  claim terminates
+  claim never panics except ["deep recursion"]
 
   pre_money = Integer.from_int(terms.pre_money.units)
   split = ownership.divide(terms, pre_money)
@@ -188,11 +195,6 @@ pub proof fn refusal_is_the_same(terms: Terms, unused_pool: UnusedShares) {
       ownership.solution_is_unique(other, terms.pre_money.units, split, settled.split)
     }
   }
-}
-
-spec fn has_its_part_of_cap(converted: ConvertedNote, owned: Int) -> Bool {
-  cap = converted.note.cap else return true
-  (converted.shares.value() + 1) * cap.units > converted.note.amount.units * owned
 }
 
 // The whole shares that a note would get on one term. The discount comes off the round's price,
@@ -255,6 +257,31 @@ spec fn pays_lower_price(
   }
 }
 
+// The amount pays for these shares, and wouldn't pay for one more.
+spec fn is_most_affordable(shares: Int, amount: Amount, price: Fraction) -> Bool {
+  shares * price.numerator.value()
+    <= amount.units * price.denominator.value()
+    < (shares + 1) * price.numerator.value()
+}
+
+spec fn is_rounded_down(shares: Int, top: Int, bottom: Int) -> Bool {
+  shares * bottom <= top < (shares + 1) * bottom
+}
+
+spec fn has_its_part_of_cap(converted: ConvertedNote, owned: Int) -> Bool {
+  cap = converted.note.cap else return true
+  (converted.shares.value() + 1) * cap.units > converted.note.amount.units * owned
+}
+
+// With the unused shares, the new pool reaches the percentage of the total. If it has any shares,
+// it wouldn't with one fewer.
+spec fn is_smallest_new_pool(new_pool: Int, total: Int, terms: Terms) -> Bool {
+  (reserved, size) = (terms.unused_pool + new_pool, terms.pool_percent.units)
+  new_pool >= 0
+    and reserved * hundred_percent >= size * total
+    and (new_pool == 0 or (reserved - 1) * hundred_percent < size * (total - 1))
+}
+
 // Each note's price is the one at which its money buys just its slices. The `left_over` slices
 // stand for the `existing` shares.
 fn convert_notes(
@@ -283,32 +310,12 @@ fn convert_notes(
   notes
 }
 
-// The amount pays for these shares, and wouldn't pay for one more.
-spec fn is_most_affordable(shares: Int, amount: Amount, price: Fraction) -> Bool {
-  shares * price.numerator.value()
-    <= amount.units * price.denominator.value()
-    < (shares + 1) * price.numerator.value()
-}
-
-spec fn is_rounded_down(shares: Int, top: Int, bottom: Int) -> Bool {
-  shares * bottom <= top < (shares + 1) * bottom
-}
-
 fn shares_bought(amount: Amount, price: Fraction) -> Integer {
   require price.numerator.sign() > 0
   claim is_most_affordable(result.value(), amount, price)
   claim result.value() == amount.units * price.denominator.value() / price.numerator.value()
 
   Fraction(price.denominator.mul_int(amount.units), price.numerator).floor()
-}
-
-// With the unused shares, the new pool reaches the percentage of the total. If it has any shares,
-// it wouldn't with one fewer.
-spec fn is_smallest_new_pool(new_pool: Int, total: Int, terms: Terms) -> Bool {
-  (reserved, size) = (terms.unused_pool + new_pool, terms.pool_percent.units)
-  new_pool >= 0
-    and reserved * hundred_percent >= size * total
-    and (new_pool == 0 or (reserved - 1) * hundred_percent < size * (total - 1))
 }
 
 // The new pool is sized from the others' rounded shares, so that the percentage holds in the final
