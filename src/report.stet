@@ -8,6 +8,7 @@ import ./fraction
 import ./holdings { Holding, is_table_for }
 import ./ownership { Split }
 import ./rounding { loses_over_one_percent }
+import ./switch_search
 import ./switching { Switch }
 import ./terms { Amount, Note, Terms }
 
@@ -109,7 +110,7 @@ fn describe_term(terms: Terms, note: Note, term: Term) -> Text {
 fn describe_switch(terms: Terms, converted: ConvertedNote, found: Switch?) -> Text {
   // The switch is this note's own, and the term, which chooses the words, is on the right side of
   // it.
-  proved require switching.is_last_on_discount(terms, converted.note, found?.valuation)
+  proved require switch_search.is_last_on_discount(terms, converted.note, found?.valuation)
   proved require switching.is_on_its_side(converted.term, found, terms.pre_money.units)
 
   switch = found else return "never (no cap)"

@@ -1,29 +1,12 @@
 import ./model
 import ./samples { Sketch, angel, cents, dollar_round }
-import ./terms { Holder }
+import ./terms { Holder, Note }
 
 test "a note switches where the discounted valuation meets its cap" {
   expect find(dollar_round) == [
     Switch { valuation: cents(5_000_000), is_refused: false },
     Switch { valuation: cents(11_250_000), is_refused: false },
   ]
-}
-
-test "a switch between two cents is given as the lower one" {
-  expect last_on_discount(dollar_round, Note { ..angel, discount_percent: 40 }, none)
-    == cents(6_666_666.66)
-}
-
-test "with no discount a note switches at its cap, and with no cap it never does" {
-  expect last_on_discount(dollar_round, Note { ..angel, discount_percent: 0 }, none)
-    == cents(4_000_000)
-  expect last_on_discount(dollar_round, Note { ..angel, cap: none }, none) is none
-}
-
-test "a cap that excludes the pool switches later" {
-  // At $5,777,777.78 the pool is worth $777,777.78, which leaves $5,000,000.
-  expect last_on_discount(dollar_round, Note { ..angel, cap_excludes_pool: true }, none)
-    == cents(5_777_777.77)
 }
 
 test "a switch is marked if the round would be refused there" {
