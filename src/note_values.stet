@@ -15,7 +15,7 @@ part proofs/note_values
 // other note is ordinary, including one with no cap.
 pub type CapKind = safe | ordinary
 
-fn CapKind.of(note: Note) -> CapKind {
+pub fn CapKind.of(note: Note) -> CapKind {
   if note.cap_excludes_pool { :safe } else { :ordinary }
 }
 

@@ -2,11 +2,11 @@
 import big { Integer }
 import ./conversion
 import ./fraction { Fraction }
-import ./note_values { Total }
+import ./note_values { CapKind, Total }
 import ./ownership { Split, keeps_promises }
 import ./proofs/trial { Trial }
 import ./terms { Amount, Discount, Note, Terms, hundred_percent }
-import ./top_up { Solver }
+import ./top_up { Sizing, Solver }
 
 part proofs/switch_search
 
@@ -56,7 +56,7 @@ pub fn each_last_on_discount(terms: Terms) -> List<Integer?> {
   claim result.size == terms.notes.size
   claim every i, note in terms.notes { is_last_on_discount(terms, note, result[i]) }
 
-  solver = Solver.of(terms)
+  sizing = Sizing.of(terms)
   var valuations = List<Integer?>(), first_on = Map<SwitchKey, Size>()
   for at, note in terms.notes {
     invariant valuations.size == at
@@ -69,22 +69,24 @@ pub fn each_last_on_discount(terms: Terms) -> List<Integer?> {
       valuations.push(valuations[first])
     } else {
       first_on[SwitchKey.of(note)] = at
-      valuations.push(last_on_discount(terms, note, solver))
+      valuations.push(last_on_discount(terms, note, sizing))
     }
   }
 
   valuations
 }
 
-fn last_on_discount(terms: Terms, note: Note, top_ups: Solver?) -> Integer? {
+fn last_on_discount(terms: Terms, note: Note, sizing: Sizing) -> Integer? {
   require terms.pool_percent < 100
-  proved require if top_ups is some(solver) { solver.is_for(terms) } else { terms.unused_pool == 0 }
+  proved require sizing.is_for(terms)
   claim is_last_on_discount(terms, note, result)
 
   cap = try note.cap
-  if not note.cap_excludes_pool { return last_with_fixed_pool(terms, note, cap, 0) }
-  solver = top_ups else return last_with_fixed_pool(terms, note, cap, terms.pool_percent.units)
-  last_with_top_up(terms, note, cap, solver)
+  match (CapKind.of(note), sizing) {
+    (:ordinary, _) => last_with_fixed_pool(terms, note, cap, 0)
+    (:safe, :whole_pool) => last_with_fixed_pool(terms, note, cap, terms.pool_percent.units)
+    (:safe, :top_up(solver)) => last_with_top_up(terms, note, cap, solver)
+  }
 }
 
 // The note's switch if its cap left out the same part of the company at every valuation. That's

@@ -12,19 +12,29 @@ import ./terms { Terms, hundred_percent }
 
 part proofs/top_up
 
-// The parts of the work that are the same at every valuation.
+// How the new pool's size is found. With no unused shares it's the whole of `pool_percent`, which
+// saves making a Solver.
+pub type Sizing = whole_pool | top_up(Solver)
+
+pub spec fn Sizing.is_for(self, terms: Terms) -> Bool {
+  match self {
+    :whole_pool => terms.unused_pool == 0
+    :top_up(solver) => solver.is_for(terms)
+  }
+}
+
+pub fn Sizing.of(terms: Terms) -> Sizing {
+  claim result.is_for(terms)
+
+  if terms.unused_pool == 0 { return :whole_pool }
+  :top_up(Solver { holders: terms.holders_shares(), stakes: Stakes(terms.notes) })
+}
+
+// The parts of a top-up's work that are the same at every valuation.
 pub data Solver { holders: Integer, stakes: Stakes }
 
 pub spec fn Solver.is_for(self, terms: Terms) -> Bool {
   @holders.value() + terms.unused_pool == terms.existing() and @stakes.are_of(terms.notes)
-}
-
-// Returns none if there's no unused pool, and so nothing to solve.
-pub fn Solver.of(terms: Terms) -> Solver? {
-  claim if result is some(solver) { solver.is_for(terms) } else { terms.unused_pool == 0 }
-
-  if terms.unused_pool == 0 { return none }
-  Solver { holders: terms.holders_shares(), stakes: Stakes(terms.notes) }
 }
 
 // The split pays the investor and the notes, and its new pool is worth this many cents.
@@ -50,32 +60,41 @@ pub fn value(terms: Terms, pre_money: Integer) -> Fraction {
   require pre_money.sign() > 0
   claim tops_up(terms, pre_money.value(), result)
 
-  spec cents = pre_money.value()
-  solver = Solver.of(terms) else {
-    proof whole_pool_tops_up(terms, cents, whole_pool(terms, pre_money))
-    return whole_pool(terms, pre_money)
+  match Sizing.of(terms) {
+    :whole_pool => {
+      proof whole_pool_tops_up(terms, pre_money.value(), whole_pool(terms, pre_money))
+      whole_pool(terms, pre_money)
+    }
+    :top_up(solver) => solver.value(terms, pre_money)
   }
+}
+
+fn Solver.value(self, terms: Terms, pre_money: Integer) -> Fraction {
+  proved require @is_for(terms), pre_money.value() > 0
+  claim tops_up(terms, pre_money.value(), result)
+
+  spec cents = pre_money.value()
 
   // Start with the SAFEs' terms if there were no new pool. Each answer is at least as large as the
   // last, so SAFEs only ever leave their caps. It's exact once none does.
-  var safes = solver.safes_covering(fraction.whole(pre_money))
+  var safes = @safes_covering(fraction.whole(pre_money))
   spec var last_pool = 0
   spec var last_scale = 1
   loop {
     invariant last_scale > 0 and safes.on_cap.value() >= 0
 
     // The SAFEs were added up for a new pool of `last_pool / last_scale` cents.
-    invariant solver.stakes.add_up_to(safes, :safe, cents * last_scale - last_pool, last_scale)
+    invariant @stakes.add_up_to(safes, :safe, cents * last_scale - last_pool, last_scale)
 
     // That pool isn't too much.
-    invariant not solver.is_too_much(terms, cents, safes, last_pool, last_scale)
+    invariant not @is_too_much(terms, cents, safes, last_pool, last_scale)
     decreases safes.on_cap.value()
 
-    new_pool = solver.value_given(terms, pre_money, safes)
-    next = solver.safes_covering(new_pool.taken_from(pre_money))
-    proof step_is_safe(solver, terms, cents, safes, last_pool, last_scale, new_pool, next)
+    new_pool = @value_given(terms, pre_money, safes)
+    next = @safes_covering(new_pool.taken_from(pre_money))
+    proof step_is_safe(self, terms, cents, safes, last_pool, last_scale, new_pool, next)
     if next.on_cap.compare(safes.on_cap) >= 0 {
-      proof solution_tops_up(solver, terms, cents, next, new_pool)
+      proof solution_tops_up(self, terms, cents, next, new_pool)
       return new_pool
     }
 

@@ -153,8 +153,9 @@ proof fn surplus_is_true(
   note_values.total_gives_trial(solver.stakes, terms, safes, pre_money, new_pool, scale)
 }
 
-// One step of `value`. The SAFEs were added up for a pool that wasn't too much, and `found` is the
-// pool for those terms. That isn't too much either, and it's enough if no SAFE leaves its cap.
+// One step of `Solver.value`. The SAFEs were added up for a pool that wasn't too much, and `found`
+// is the pool for those terms. That isn't too much either, and it's enough if no SAFE leaves its
+// cap.
 proof fn step_is_safe(
   solver: Solver,
   terms: Terms,
