@@ -6,6 +6,7 @@ import ./conversion { Term }
 import ./figures
 import ./fraction
 import ./holdings { Holding, is_table_for }
+import ./names
 import ./ownership { Split }
 import ./rounding { loses_over_one_percent }
 import ./switch_search
@@ -76,7 +77,7 @@ fn holdings_table(rows: [Holding], total: Integer) -> Text {
 fn cells(name: Str, kind: Str, shares: Integer, total: Integer) -> List<Text> {
   proved require shares.value() >= 0, total.value() > 0
 
-  [name, kind, figures.shares(shares), figures.percent(shares, total)]
+  [names.shown(name), kind, figures.shares(shares), figures.percent(shares, total)]
 }
 
 fn conversions(terms: Terms, settled: CapTable) -> Text {
@@ -86,7 +87,7 @@ fn conversions(terms: Terms, settled: CapTable) -> Text {
   var rows: List<List<Text>> = [["Note", "Amount", "Price", "Converts on", "Switches (pre-money)"]]
   for at, converted in settled.notes {
     rows.push([
-      converted.note.name,
+      names.shown(converted.note.name),
       figures.amount(converted.note.amount),
       figures.price(converted.price),
       describe_term(terms, converted.note, converted.term),
@@ -125,16 +126,15 @@ fn describe_switch(terms: Terms, converted: ConvertedNote, found: Switch?) -> Te
 pub fn warnings(buyers: [Holding]) -> Text {
   proved require buyers.size > 0, every buyer in buyers { loses_over_one_percent(buyer) }
 
-  // As a table of one column, they show a name's control characters just as the other tables do.
-  rows: List<List<Text>> = buyers.map(buyer => [describe_loss(buyer)])
-  unicode.format_table(rows, [])
+  buyers.map(buyer => warning_line(buyer)).join("")
     + "Split the existing shares before the round to make these losses smaller.\n"
 }
 
-fn describe_loss(buyer: Holding) -> Text {
+fn warning_line(buyer: Holding) -> Text {
   proved require loses_over_one_percent(buyer)
 
   payment = buyer.payment else never
   loss = figures.dollars(rounding.loss_rounded_up(payment, buyer.shares))
-  "Warning: {buyer.name} loses {loss} of {figures.amount(payment.amount)} to rounding."
+  name = names.shown(buyer.name)
+  "Warning: {name} loses {loss} of {figures.amount(payment.amount)} to rounding.\n"
 }

@@ -52,6 +52,17 @@ pub fn chars_in(category: Str) -> List<Char> {
   chars
 }
 
+// A letter, and then every character in one of Unicode's 17 planes.
+pub fn name_with_plane(plane: Int) -> Text {
+  first = plane * 0x10000
+  var name = "A"
+  for code in first..first + 0x10000 {
+    if Char.of(u32(code)) is some(char) { name.push_char(char) }
+  }
+
+  name
+}
+
 // Generated Terms nearly always promise too much. A Sketch gives rounds that can usually be solved.
 // Without an `oddness` they're of a lifelike size, in round numbers so that ties are common.
 pub data Sketch {

@@ -3,6 +3,7 @@ import big { Integer }
 import unicode
 import ./figures
 import ./holdings { Holding }
+import ./names
 
 const header = "holder,kind,shares,percent,amount,price\n"
 
@@ -20,16 +21,12 @@ pub fn holdings_csv(rows: [Holding], total: Integer) -> Text {
 fn line(holding: Holding, total: Integer) -> Text {
   proved require holding.is_sound(), total.value() > 0
 
-  name = quoted_if_needed(guarded_if_needed(as_in_report(holding.name)))
+  name = quoted_if_needed(guarded_if_needed(names.shown(holding.name)))
   percent = figures.plain_percent(holding.shares, total)
   amount = holding.payment.map(payment => figures.plain_amount(payment.amount)) else ""
   price = holding.payment.map(payment => figures.plain_price(payment.price)) else ""
   "{name},{holding.kind.label},{holding.shares},{percent},{amount},{price}\n"
 }
-
-// As a table of one cell, a name has its control characters replaced just as in the report. So it
-// can't break a line.
-fn as_in_report(name: Str) -> Text { unicode.format_table([[name]], []).trim_suffix("\n") }
 
 // A spreadsheet may run a cell that begins with a sign as a formula, unless a ' comes first.
 fn guarded_if_needed(cell: Str) -> Text {

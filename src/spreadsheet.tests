@@ -2,7 +2,7 @@
 import csv
 import ./cap_table
 import ./report
-import ./samples { chars_in, dollar_round }
+import ./samples { chars_in, dollar_round, name_with_plane }
 import ./terms { Holder, Investor, Name, Note, Terms }
 
 // Both holders, both notes and the investor get the name.
@@ -100,11 +100,5 @@ test "no space, control or formatting code before a sign lets a name run" {
 }
 
 test "a name stays in its cell with every character there is" {
-  first = each(0..=16) * 0x10000
-  var name = "A"
-  for code in first..first + 0x10000 {
-    if Char.of(u32(code)) is some(char) { name.push_char(char) }
-  }
-
-  expect_name_stays_in_its_cell(name)
+  expect_name_stays_in_its_cell(name_with_plane(each(0..=16)))
 }

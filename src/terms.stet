@@ -1,8 +1,8 @@
 // The terms of a funding round, as the founder writes them in a JSON file.
 import big { Integer }
 import json { Json }
-import unicode
 import ./fraction
+import ./names
 
 pub type Dollars = Decimal(2)
 pub type Percent = Decimal(4)
@@ -18,20 +18,8 @@ pub type PoolSize = Percent where it >= 0, "can't be negative"
 
 pub type ShareCount = Int where it > 0, "must be more than 0"
 pub type UnusedShares = Int where it >= 0, "can't be negative"
-pub type Name = Text where has_visible_char(it), "can't be blank"
+pub type Name = Text where names.has_visible_char(it), "can't be blank"
 pub type Holders = List<Holder> where it.size > 0, "must list at least one holder"
-
-const empty_braille_cell: Char = '\u{2800}'
-
-// `is_blank` isn't enough for a name, since it misses text direction marks and soft hyphens.
-fn has_visible_char(text: Str) -> Bool {
-  text.chars.any(char => {
-    unicode.char_width(char) > 0
-      and not char.is_space()
-      and not unicode.is_default_ignorable(char)
-      and char != empty_braille_cell
-  })
-}
 
 pub data Holder { name: Name, shares: ShareCount }
 pub data Investor { name: Name, amount: Amount }
