@@ -13,7 +13,7 @@ import ./holdings { Holding }
 import ./report
 import ./rounding
 import ./spreadsheet
-import ./terms
+import ./terms { Terms }
 
 // Solves a funding round's share price, with converting notes and a new employee pool.
 // Reads the terms as JSON, from FILE or standard input:
@@ -34,46 +34,15 @@ data Options {
 
 Options is cli.Cli { file as "FILE" }
 
+type Request = help(Text) | solve(Options)
+
 table Problem | exit_code: u8 {
   refused     | 1
   bad_input   | 2
   lost_output | 3
 }
 
-fn complain(problem: Problem, message: Str) -> u8 {
-  io.report(problem.exit_code, "round: {system.unquoted_line(message)}")
-}
-
-fn complain_of_loss(cause: io.Error) -> u8 {
-  complain(:lost_output, "the output is incomplete: {cause}")
-}
-
-fn help_text(request: cli.Error) -> Text { request.help.map(line => "{line}\n").join("") }
-
-// Some editors begin a file with this, but don't count it as a column.
-const byte_order_mark = "\u{feff}"
-
-// People write the terms by hand, so a syntax error is given by its line and not by its byte.
-fn describe_mistake(mistake: json.Error, source: [u8]) -> Text {
-  if mistake.cause is :not_json and mistake.offset is some(offset) and source.utf8() is some(text) {
-    preceding = text.first_bytes(offset).trim_prefix(byte_order_mark)
-    place = scan.position(preceding, preceding.size)
-    return "line {place.line}, column {place.column}: the terms aren't valid JSON"
-  }
-
-  "{mistake}"
-}
-
-// The CSV has standard output to itself, but a buyer's loss still mustn't go unmentioned.
-fn warn_on_stderr(rows: [Holding]) {
-  claim io.print_error.calls.size == if rounding.buyers_to_warn_of(rows).is_empty() { 0 } else { 1 }
-  claim before io.print_error(printed) {
-    printed == report.warnings(rounding.buyers_to_warn_of(rows)).trim_suffix("\n")
-  }
-
-  warned_of = rounding.buyers_to_warn_of(rows)
-  if not warned_of.is_empty() { io.print_error(report.warnings(warned_of).trim_suffix("\n")) }
-}
+data Complaint { problem: Problem, message: Text }
 
 fn main() -> u8 {
   // The input is parsed just as it was read, and any terms that parse are settled, unchanged.
@@ -129,30 +98,84 @@ fn main() -> u8 {
     result == if io.write_stdout returned _ { 0 } else { 3 }
   }
 
-  options = cli.read<Options>("round", prints_help: false) catch e {
-    if e.reason is not :help { return cli.report(e) }
-    io.write_stdout(help_text(e)) catch lost { return complain_of_loss(lost) }
-    return 0
+  request = read_request() catch e { return cli.report(e) }
+  carry_out(request) catch e {
+    return io.report(e.problem.exit_code, "round: {system.unquoted_line(e.message)}")
   }
-
-  source = io.reader_or_stdin(options.file?.path()).read_all() catch e {
-    return complain(:bad_input, "{e}")
-  }
-
-  round = terms.parse(source) catch e { return complain(:bad_input, describe_mistake(e, source)) }
-  settled = cap_table.settle(round) catch e {
-    return complain(:refused, report.refusal(round, e.split))
-  }
-
-  rows = holdings.list(round, settled)
-  output = if options.csv {
-    spreadsheet.holdings_csv(rows, settled.total)
-  } else {
-    report.solved(round, settled)
-  }
-
-  io.write_stdout(output) catch e { return complain_of_loss(e) }
-  if options.csv { warn_on_stderr(rows) }
 
   0
+}
+
+fn read_request() -> Request {
+  options = cli.read<Options>("round", prints_help: false) catch e {
+    if e.reason is :help { return :help(help_text(e)) }
+    fail e
+  }
+
+  :solve(options)
+}
+
+fn help_text(stop: cli.Error) -> Text { stop.help.map(line => "{line}\n").join("") }
+
+fn carry_out(request: Request) {
+  match request {
+    :help(text) => write(text)
+    :solve(options) => solve(options)
+  }
+}
+
+fn solve(options: Options) {
+  round = read_terms(options.file)
+  settled = cap_table.settle(round) catch e {
+    fail Complaint { problem: :refused, message: report.refusal(round, e.split) }
+  }
+
+  if options.csv {
+    rows = holdings.list(round, settled)
+    write(spreadsheet.holdings_csv(rows, settled.total))
+    warn_on_stderr(rows)
+  } else {
+    write(report.solved(round, settled))
+  }
+}
+
+fn read_terms(file: cli.FileOrDash?) -> Terms {
+  source = io.reader_or_stdin(file?.path()).read_all() catch e {
+    fail Complaint { problem: :bad_input, message: "{e}" }
+  }
+
+  terms.parse(source) catch e {
+    fail Complaint { problem: :bad_input, message: describe_mistake(e, source) }
+  }
+}
+
+// Some editors begin a file with this, but don't count it as a column.
+const byte_order_mark = "\u{feff}"
+
+// People write the terms by hand, so a syntax error is given by its line and not by its byte.
+fn describe_mistake(mistake: json.Error, source: [u8]) -> Text {
+  if mistake.cause is :not_json and mistake.offset is some(offset) and source.utf8() is some(text) {
+    preceding = text.first_bytes(offset).trim_prefix(byte_order_mark)
+    place = scan.position(preceding, preceding.size)
+    return "line {place.line}, column {place.column}: the terms aren't valid JSON"
+  }
+
+  "{mistake}"
+}
+
+fn write(output: Str) {
+  io.write_stdout(output) catch e {
+    fail Complaint { problem: :lost_output, message: "the output is incomplete: {e}" }
+  }
+}
+
+// The CSV has standard output to itself, but a buyer's loss still mustn't go unmentioned.
+fn warn_on_stderr(rows: [Holding]) {
+  claim io.print_error.calls.size == if rounding.buyers_to_warn_of(rows).is_empty() { 0 } else { 1 }
+  claim before io.print_error(printed) {
+    printed == report.warnings(rounding.buyers_to_warn_of(rows)).trim_suffix("\n")
+  }
+
+  warned_of = rounding.buyers_to_warn_of(rows)
+  if not warned_of.is_empty() { io.print_error(report.warnings(warned_of).trim_suffix("\n")) }
 }
