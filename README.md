@@ -1,8 +1,42 @@
 # The Circular Funding Round
 
-`round` solves a startup's share price when converting notes and a new employee pool all depend on the share count that they help create. It prints the exact price, everyone's whole shares, and the valuation at which each note would switch between its discount and its cap.
+`round` is a command for a founder who is raising money. It works out the price of a share, and how many shares everyone has afterward.
 
-    stet release -o out/round    # builds it
+That's hard to do by hand, because the terms are circular. Earlier backers are owed shares, and the new investor wants a part of the company reserved for employees. Both depend on the final share count, which they help to create. `round` solves those terms exactly, or refuses them if they promise the whole company or more.
+
+## The words used here
+- The **pre-money valuation** is what the company is worth before the new investor's money. The post-money valuation includes that money.
+- A **note** is money from an earlier backer, which turns into shares in this round. It converts on its discount or its cap, whichever gives it more shares.
+- A **discount** lets a note pay a percentage less for a share than the new investor does.
+- A **cap** lets a note buy its shares as if the company were worth only that much.
+- A note's **switch** is the pre-money valuation at which it would change terms, if all else stayed the same. It takes its discount up to that valuation, and its cap above it.
+- A **SAFE**, or simple agreement for future equity, is a contract that converts much as a note does, and is entered as one.
+- The **pool** is the shares that are reserved for employees. The **unused pool** is those that were reserved earlier, and aren't yet granted or promised. The **new pool**, or top-up, is those that this round adds.
+- A **buyer** is a note or the new investor.
+
+## Solving a round
+Write the terms as JSON. This is examples/seed.json:
+
+```json
+{
+  "pre_money": 12000000,
+  "investor": {"name": "Birch Capital", "amount": 3000000},
+  "pool_percent": 10,
+  "holders": [
+    {"name": "Ada", "shares": 5000000},
+    {"name": "Ben", "shares": 4000000}
+  ],
+  "notes": [
+    {"name": "Angel", "amount": 500000, "discount_percent": 20, "cap": 5000000},
+    {"name": "Bridge", "amount": 250000, "discount_percent": 15, "cap": 14000000},
+    {"name": "Uncle Joe", "amount": 50000, "discount_percent": 10}
+  ]
+}
+```
+
+Build the command with Stet, and give it the file:
+
+    stet release -o out/round
     out/round examples/seed.json
 
 ```
@@ -26,45 +60,41 @@ Bridge     $250,000  $0.845309  15% discount    to cap above $16,470,588.23
 Uncle Joe   $50,000  $0.895033  10% discount    never (no cap)
 ```
 
-## The terms
-They're JSON, from a file or standard input. This is examples/seed.json:
+Here Angel converts on its cap, and would take its discount if the valuation were $6,250,000 or less. A switch is marked "round refused there" if the terms would promise too much at that valuation.
 
-```json
-{
-  "pre_money": 12000000,
-  "investor": {"name": "Birch Capital", "amount": 3000000},
-  "pool_percent": 10,
-  "holders": [
-    {"name": "Ada", "shares": 5000000},
-    {"name": "Ben", "shares": 4000000}
-  ],
-  "notes": [
-    {"name": "Angel", "amount": 500000, "discount_percent": 20, "cap": 5000000},
-    {"name": "Bridge", "amount": 250000, "discount_percent": 15, "cap": 14000000},
-    {"name": "Uncle Joe", "amount": 50000, "discount_percent": 10}
-  ]
-}
-```
+With no file, or with `-`, the command reads standard input. It exits with 0 if the round is solved, 1 if it's refused, 2 for bad input, and 3 if the output can't be written, even if that's just the text of `--help`.
 
-- Amounts are dollars, with up to two decimal places. More are bad input even if they're zeros, so `500.000` can't be mistaken for half a million. But **`500.00` is still $500.** A number with an exponent, such as `1.234e6`, only has to come to whole cents.
-- Percentages may have four decimal places, and any zeros after those. They're taken as written, with no warning, so `0.2` is 0.2%.
-- A field that isn't known is bad input. Names may repeat, and so may whole notes, and each entry gets its own row.
-- `pre_money` values the holders' shares, any unused pool, the notes and the new pool together, so the notes and the new pool dilute only the holders and the unused pool.
-- `pool_percent` is the least part of the company that the unused pool and the new pool make up together after the round.
-- `unused_pool` is optional. It's the whole number of shares that are reserved for employees and not yet granted or promised. List granted and promised options under `holders`, where nothing counts toward the pool.
-- A note's `amount` is all that converts, so add any interest to it. `discount_percent` and `cap` are each optional, and so is `notes`.
-- A discount comes off the round's price. With none, that term is the round's own price. If a SAFE gives a "discount rate" of 85%, its `discount_percent` is 15.
-- A cap's price is the cap divided by the holders' shares, the unused pool, all the notes' shares and the new pool. **Check this against your notes' wording.** If one leaves the new pool out, as a post-money SAFE does, give it `"cap_excludes_pool": true`. That's bad input on a note with no `cap`.
+## The fields
+| Field | What it holds |
+|-|-|
+| `pre_money` | The value of the holders' shares, the unused pool, the notes and the new pool together. So the notes and the new pool dilute only the holders and the unused pool. |
+| `investor` | The new investor's `name` and `amount`. |
+| `pool_percent` | The least part of the company that the unused pool and the new pool make up together after the round. |
+| `unused_pool` (optional) | The whole number of shares in the unused pool. |
+| `holders` | Each existing holder's `name` and `shares`, including options that are granted or promised. |
+| `notes` (optional) | Each note's `name` and `amount`, and any of the three fields below. |
+| `discount_percent` | How much comes off the round's price. With no discount, the note pays that price, unless its cap is better. |
+| `cap` | The note's cap. Its price is the cap divided by the holders' shares, the unused pool, all the notes' shares and the new pool. |
+| `cap_excludes_pool` | `true` if the cap leaves the new pool out of that count. That's bad input on a note with no `cap`. |
+
+Amounts are dollars, with up to two decimal places. A number with an exponent, such as `1.234e6`, only has to come to whole cents. Percentages may have four decimal places, and any zeros after those. A field that isn't known is bad input, so a misspelled term can't be skipped.
+
+## What to watch for
+- **Check what each cap covers against your notes' wording.** A post-money SAFE's cap leaves out the new pool, so it needs `"cap_excludes_pool": true`.
 - **A cap that leaves out the notes' own shares can't be entered.** A pre-money SAFE's cap is worded that way.
-- The notes and the investor round down to whole shares. If the company has very few shares, that can leave them well short of their percentage, or with none at all.
+- A note's `amount` is all that converts, so add any interest to it.
+- Percentages are taken as written, with no warning, so `0.2` is 0.2%. If a SAFE gives a "discount rate" of 85%, its `discount_percent` is 15.
+- `500.000` is bad input, so that it can't be mistaken for half a million. But **`500.00` is still $500.**
+- Don't list the unused pool under `holders`. Nothing there counts toward the pool, whatever its name.
+- Names may repeat, and each entry gets its own row, in the order given. So a note that's entered twice converts twice.
+- Buyers round down to whole shares, the pool rounds up, and the price isn't adjusted afterward. If the company has very few shares, that can leave a buyer well short of its percentage, or with none at all.
 - Shares come from the exact price. So an amount divided by a printed price, in the report or the CSV, may give a slightly different count.
-
-It exits with 1 if the terms promise the whole company or more, 2 if they can't be read, and 3 if the output can't be written, even if that's just the help.
+- A round with an unused pool and thousands of SAFEs that all have different caps can take minutes.
 
 ## A company that already has a pool
-Give its ungranted shares as `unused_pool`, and don't list them under `holders` too. The new pool is then just what they lack of `pool_percent`, or nothing if they already reach it. They're never cut.
+Give its ungranted shares as `unused_pool`. The new pool is then just what they lack of `pool_percent`, or nothing if they already reach it. They're never cut.
 
-A post-money SAFE's cap covers the old pool, but not the top-up. So enter the SAFE with its `cap` and `"cap_excludes_pool": true`, which leaves out only the new pool:
+examples/safe.json has such a pool, and a post-money SAFE, whose cap covers the unused pool but not the new one:
 
 ```json
 {
@@ -76,6 +106,8 @@ A post-money SAFE's cap covers the old pool, but not the top-up. So enter the SA
   "notes": [{"name": "Safe", "amount": 500000, "cap": 5000000, "cap_excludes_pool": true}]
 }
 ```
+
+    out/round examples/safe.json
 
 ```
 Price per share       $1.000000 (exactly $1)
@@ -98,7 +130,7 @@ Safe  $500,000  $0.675676  $5,000,000 cap before new pool  to round price at $5,
 A switch allows for the top-up at its own valuation, which may differ from the round's. Unused shares never decide whether a round is refused, and a refusal counts the whole of `pool_percent` as promised.
 
 ## Warnings
-A buyer is a note or the investor. Its loss is its amount, less its whole shares times its own exact price. If that's more than 1% of its amount, the report ends by saying so, with the loss rounded up to a cent. The round is still solved, and the exit code is 0. Give Ada 600 shares and Ben 400 in the terms above, and the last lines are:
+A buyer's loss to rounding is its amount, less its whole shares times its own exact price. If that's more than 1% of its amount, the report ends by saying so, with the loss rounded up to a cent. The round is still solved, and the exit code is 0. Give Ada 600 shares and Ben 400 in examples/seed.json, and the last lines are:
 
 ```
 Warning: Bridge loses $6,551.12 of $250,000 to rounding.
@@ -122,59 +154,29 @@ Birch Capital,investor,3016649,20.0000,3000000.00,0.994481
 Employee pool,new pool,1508325,10.0000,,
 ```
 
-- The rows are the report's, without `Total`. A note or the investor also has its money, and the price that it pays for a share.
+- The rows are the report's, without `Total`. A buyer's row also has its money, and the price that it pays for a share.
 - Any warnings go to standard error, so they aren't in the saved file. Pass them on with it.
 - Exit codes and complaints are the same as without `--csv`. Refused terms and bad input give no table.
 - Names are written as in the report. But a spreadsheet may run one that begins with `=`, `+`, `-` or `@`, after any spaces, as a formula. So its cell begins with a `'`, which the spreadsheet may show.
-- A name with a comma, a semicolon or a double quote goes in double quotes. No other name is guarded or quoted, so a spreadsheet may take `007` for a number.
+- A name with a comma, a semicolon or a double quote goes in double quotes. Other names are left bare, so a spreadsheet may take `007` for a number.
 - The file is UTF-8, with commas between cells. If your spreadsheet guesses otherwise, choose those as you import it.
 
-## What's proved
-The *exact solution* is the round worked out in fractions of a share, before any rounding. Every price comes from it, a cap's included.
+## What's proved, and what's only tested
+Stet's compiler has proved these of the figures, for any terms that the command accepts as input:
+- **The price is exact.** Before shares are rounded, it gives the investor, the pool and every note what they were promised, and no other price does. Terms are refused just when that would leave nothing for the existing holders.
+- **Each note gets the better of its terms,** and never pays more for a share than the investor.
+- **The shares add up.** Existing holders and the unused pool keep exactly what they had, and all holdings sum to the total.
+- **Rounding costs no buyer a whole share,** and the new pool is the fewest shares that bring the pool to its percentage. The buyers who are picked for a warning are just those who lose more than 1%.
+- **A note really does change terms at its switch.**
 
-For any terms that were read:
-- The solver finishes without a crash, and either solves them or refuses them. So does the search for the switches. That supposes enough memory, and enough stack for the big-number library.
-- In the exact solution, the investor, the pool and every note get what they were promised at once. Its new pool is just what the unused shares lack, or nothing. No solution gives another price.
-- Terms are refused just when that solution leaves nothing for the existing holders. The number of unused shares never changes that, and a refusal counts none of them toward the pool.
-- Each note converts on one of its own terms, and its other term wouldn't give it more shares at the final price. It's on its cap just when that price is strictly lower than its discount's, even if the whole shares tie.
-- A note's price is exactly that of the term that it's on, and never higher than the investor's.
-- A note whose amount is a tenth of its cap gets at least a tenth of what the holders, the unused pool and the notes have together, to within a share. The same goes for any other fraction.
-- Existing holders and the unused pool keep exactly their shares, no holding is negative, and all holdings sum to the total.
-- The notes and the investor get their part of the exact solution, rounded down, which is every whole share that their money pays for. The new pool is the fewest shares, perhaps 0, that bring it and the unused pool to their percentage of the total. Rounding never adds a whole share to the total.
-- Solve the round at any other valuation, and a note is on its discount up to its switch, and on its cap above it, whether or not the pool needs a top-up there. Only a note with no cap has no switch.
-- A round that works at one valuation works at every higher one. If the search marks a switch as refused, the round is refused there and below. If it doesn't, the round is solved there and above.
+It's also proved that the report or the CSV is made from the terms that were read, and that the exit code tells a solved round from a refusal, unreadable terms or lost output.
 
-Of the report and the CSV, these are proved for the rows and figures, before they're turned into text:
-- Each holder, each note, the investor, any unused pool and the new pool have one row, in order, with their own name and shares. Those rows sum to the total.
-- The CSV is its header, and then the text for each of those rows, in order. Each buyer's row is made from its own amount and price, and no other row has either.
-- The switch valuation that's given for a note is that note's own, and agrees with the term that it converts on.
-- The buyers to warn of are just those who lose more than 1% of their money, in the order of the holdings. That includes every buyer who gets no shares. If there are any, the report ends with their warnings.
-- A buyer's loss is rounded up to the fewest whole cents that would make it up.
+The proofs rely on Stet's big-number library, and on there being enough memory and stack. They rule out a crash while the round is solved, but not in the libraries that read and print it. Reducing the exact price's fraction is checked on every run, so the command would stop before it printed one of another value.
 
-Of the command, once it has tried to read its input:
-- Its input is parsed just as it was read, and any terms that parse go to the solver unchanged.
-- The report, or the CSV if that was asked for, is made from those terms and their solution. Apart from the help, it's all that goes to standard output, and it's never written twice.
-- Once a CSV is written, the warnings for that round are sent to standard error, if it has any.
-- A solved round exits with 0 if the report or the CSV was written, with warnings or without, and 3 if it wasn't. Refused terms exit with 1, and neither is written. Input that can't be read or parsed exits with 2.
+The rest is only tested:
+- **Reading** the options and the JSON, and complaining of bad input.
+- **Printing** the report, the CSV, the warnings and a refusal, including the "round refused there" mark and the fraction's lowest terms. The tests read the printed figures back, and compare them with a separate, slow calculation for rounds of up to five notes.
+- **Names in the CSV,** which mustn't split a row or run as a formula. The tests use a strict CSV reader, and not a real spreadsheet.
+- **Size and speed.** A round of 100,000 holders and 2,000 notes is solved. With an unused pool, 200 post-money SAFEs with different caps take under five seconds, and so do 20,000 notes on up to ten sets of terms.
 
-If any write to standard output fails, the help's included, the exit code is 3.
-
-The proofs rely on the claims of Stet's big-number library. Outside the solver, this program's own indexes and preconditions are proved too, but crashes in the libraries that it calls aren't ruled out.
-
-## What's checked on every run
-The library's greatest common divisor isn't proved. So when the exact price is reduced, the program checks that it divides both parts, and would stop before it printed a fraction of another value. That the fraction is in lowest terms is only tested.
-
-Each note is checked as it's read, so one with `cap_excludes_pool` set and no `cap` can't reach the solver.
-
-## What's only tested
-- Reading the options, opening the right file, and turning its JSON into terms or a complaint. So is exit code 2 for a wrong option or a file that won't open.
-- That dollars with more than two places and no exponent are refused. The tests respell each amount of generated terms, bare and in quotes.
-- That a solved round's report is printed at all, with every table and every row, and with "round refused there" beside the right switches.
-- The report's text: which figure goes in which column, how prices and percentages are rounded, the summary's line for the two pools, the words for a term, a switch and a warning, and a refusal's breakdown. The tests read generated reports back, and compare every figure with a slow model that tries every combination of the notes' choices, with a top-up and without. They do so again at a printed switch, and a cent above it. The model's rounds have up to five notes.
-- The CSV's text. The tests read it back for each of those generated reports, compare every figure with the report's, and add up its shares.
-- That each holding is one row of six cells, with its name as in the report apart from the `'`, and that no cell begins like a formula. The tests try generated names, awkward runs of quotes, commas, semicolons and line breaks, every space before each sign, and every Unicode character. They use a strict CSV reader, and not a real spreadsheet.
-- That a switch which is marked as refused with no unused pool is the same with one.
-- That a round with an unused pool and 200 post-money SAFEs, all with different caps, is answered within five seconds. Each note's shares, term and switch are checked in that round.
-- That a round with an unused pool and 20,000 notes, on up to ten sets of terms, is answered within five seconds. Its prices, terms and switches are compared with those of a round that has one note for each set. Thousands of SAFEs that all have different caps can still take minutes.
-- That each buyer to warn of gets one line, that its name is shown as in the tables, and that the text above the warnings is unchanged.
-- That the whole command finishes without a crash on damaged input, and on a round of 100,000 holders and 2,000 notes. Every holder's shares, every note's row and the whole CSV are checked in that round, and so is every warning when it's given just one existing share.
+For the exact wording of all that's proved, run `stet prove --list-claims`.
