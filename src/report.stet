@@ -20,11 +20,12 @@ pub fn solved(terms: Terms, settled: CapTable) -> Text {
   claim if not buyers.is_empty() { result.ends_with(warnings(buyers)) }
 
   rows = holdings.list(terms, settled)
+  warned_of = rounding.buyers_to_warn_of(rows)
+  warning_text: Text? = if warned_of.is_empty() { none } else { warnings(warned_of) }
+
   var sections: List<Text> = [summary(terms, settled), holdings_table(rows, settled.total)]
   if not terms.notes.is_empty() { sections.push(conversions(terms, settled)) }
-
-  warned_of = rounding.buyers_to_warn_of(rows)
-  if not warned_of.is_empty() { sections.push(warnings(warned_of)) }
+  if take warning_text is some(text) { sections.push(text) }
   sections.join("\n")
 }
 
@@ -62,11 +63,12 @@ fn summary(terms: Terms, settled: CapTable) -> Text {
   unicode.format_table(rows, [])
 }
 
-fn holdings_table(rows: [Holding], total: Integer) -> Text {
+// It takes the rows so that their memory is free again before the table is laid out.
+fn holdings_table(take rows: List<Holding>, total: Integer) -> Text {
   proved require total.value() > 0, every row in rows { row.is_sound() }
 
   var lines: List<List<Text>> = [["Holder", "Kind", "Shares", "Ownership"]]
-  for row in rows {
+  for row in take rows {
     lines.push(cells(row.name, row.kind.label, row.shares, total))
   }
 
