@@ -174,7 +174,7 @@ It's also proved that the report or the CSV is made from the terms that were rea
 The proofs rely on Stet's big-number library, and on there being enough memory and stack. They rule out a crash while the round is solved, but not in the libraries that read and print it. Reducing the exact price's fraction is checked on every run, so the command would stop before it printed one of another value.
 
 The rest is only tested:
-- **Reading** the options and the JSON, and complaining of bad input.
+- **Reading** the options, the file and its JSON, and complaining of bad input. That includes the exit code for a wrong option or a file that won't open.
 - **Printing** the report, the CSV, the warnings and a refusal, including the "round refused there" mark and the fraction's lowest terms. The tests read the printed figures back, and compare them with a separate, slow calculation for rounds of up to five notes.
 - **Names in the CSV,** which mustn't split a row or run as a formula. The tests use a strict CSV reader, and not a real spreadsheet.
 - **Size and speed.** A round of 100,000 holders and 2,000 notes is solved. With an unused pool, 200 post-money SAFEs with different caps take under five seconds, and so do 20,000 notes on up to ten sets of terms.
