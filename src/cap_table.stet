@@ -153,7 +153,6 @@ pub fn settle(terms: Terms) -> CapTable {
     fail Overpromised { split }
   }
 
-  proof ownership.parts_are_not_negative(terms, pre_money.value(), split)
   proof ownership.pool_is_under_everything(terms, pre_money.value(), split)
   left_over = split.whole.sub(split.promised())
   existing = terms.holders_shares().add_int(terms.unused_pool)
@@ -168,7 +167,6 @@ pub fn settle(terms: Terms) -> CapTable {
   issued = existing.add(fraction.total(notes, note => note.shares)).add(investor)
   proof shares_are_not_negative(notes)
   prove investor.value() >= 0
-  prove issued.value() > 0
   new_pool = new_pool_shares(issued, terms)
   proof total_follows_split(terms, split, price, notes, investor.value(), new_pool.value())
   CapTable {

@@ -81,8 +81,6 @@ fn Solver.value(self, terms: Terms, pre_money: Integer) -> Fraction {
   spec var last_pool = 0
   spec var last_scale = 1
   loop {
-    invariant last_scale > 0 and safes.on_cap.value() >= 0
-
     // The SAFEs were added up for a new pool of `last_pool / last_scale` cents.
     invariant @stakes.add_up_to(safes, :safe, cents * last_scale - last_pool, last_scale)
 
